@@ -1,0 +1,3 @@
+# Mystery Group Examiner
+
+A TCP tutor that hides a small group and answers a limited number of multiplication questions.

@@ -1,0 +1,74 @@
+// Handles one connection, which is one exam. Connections share nothing.
+import net
+import tasks
+import server/listener
+import ./commands
+import ./exam { Exam }
+import ./group { Group }
+import ./replies
+
+const max_line_size = 1024
+
+pub const options: listener.Options = listener.Options {
+  idle_timeout: 30m,  // A student needs time to think.
+  shutdown_timeout: 4s,
+  files_per_connection: 0,
+  limits: tasks.Limits { cpu: :per_slice(10s), memory: (1 << 20) + 16 * max_line_size },
+}
+
+// What the connection does after a line.
+type Next = reply(Text) | quit
+
+pub fn handle_connection(edit connection: listener.Connection, hidden: Group) {
+  var sitting = Exam(hidden)
+  connection.send("{replies.greeting(sitting)}\n")
+  loop {
+    line = next_line(edit connection)
+    next = run_command(edit sitting, commands.parse(line)) catch e {
+      match e {
+        commands.SyntaxError(error) => :reply(replies.syntax_error(error))
+        exam.Refusal(reason) => :reply(replies.refusal(reason))
+      }
+    }
+
+    match next {
+      :reply(text) => connection.send("{text}\n")
+      :quit => return connection.send("bye: come again\n")
+    }
+  }
+}
+
+// Skips blank and overlong lines. No slip closes the connection, since that would lose the exam.
+fn next_line(edit connection: listener.Connection) -> List<u8> {
+  loop {
+    connection.mark_idle()  // A shutdown doesn't wait for a connection that is between requests.
+    line = connection.read_line(max_line_size) catch :too_long {
+      connection.skip_line()
+      connection.send("error: a line may have at most {max_line_size} bytes\n")
+      continue
+    }
+
+    if not line.trim().is_empty() { return line }
+  }
+}
+
+fn run_command(edit sitting: Exam, command: commands.Command) -> Next {
+  match command {
+    :ask(left, right) => {
+      answer = sitting.ask(left, right)
+      :reply(replies.answer(answer, sitting.questions_left()))
+    }
+    :help => :reply(replies.help)
+    :quit => :quit
+  }
+}
+
+// The listener calls this whenever a connection ends, unless handle_connection returned normally.
+pub fn send_goodbye(socket: net.Conn, reason: listener.EndReason) {
+  match reason {
+    :full => _ = Net.write(socket, "bye: the server is full\n")
+    :idle => _ = Net.write(socket, "bye: you were silent for too long\n")
+    :draining => _ = Net.write(socket, "bye: the server is shutting down\n")
+    :too_long | :stopped(_) | :closed | :aborted => {}
+  }
+}
