@@ -1,4 +1,4 @@
-// examiner --listen HOST:PORT
+// examiner --listen HOST:PORT [--seed N]
 //
 // Hides a small group from each student who connects, and examines them on it.
 
@@ -6,24 +6,27 @@ import cli
 import net
 import tasks
 import server/listener
-import ./group { Group }
+import ./collection
 import ./talk
 
 data Options is cli.Cli {
   listen: net.Address,  // where students connect
+  seed: u64?,           // gives every student the same table
 }
 
 // The exit code is 2 for a bad option, and 1 for any other failure.
 fn main() {
-  Options { listen: address } = cli.read<Options>("examiner")
-  hidden = Group.of(4, (x, y) => (x + y) % 4) else panic("addition modulo 4 is a group")
+  Options { listen: address, seed } = cli.read<Options>("examiner")
   has_listened = listener.serve(
     address.host,
     address.port,
     talk.options,
     port => Console.line("listening on {address.line_with_port(port)}"),
-    connection => talk.handle_connection(edit connection, hidden),
+    connection => talk.handle_connection(edit connection, collection.draw(seed else fresh_seed())),
     talk.send_goodbye,
   )
   if not has_listened { tasks.quit(1) }
 }
+
+// Each exam gets its own, so a table that has been revealed says nothing about the next one.
+fn fresh_seed() -> u64 { Random.bytes(8).load_le64(0) }

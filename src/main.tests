@@ -1,7 +1,20 @@
 // These tests run the real main on a simulated network and clock.
 import server/scenarios { checkpoint, send_sigterm, wait, write_bytes }
 
+// This seed hides D3, in which f is the identity, a and d are turns, and b, c and g are flips.
+//
+//     * | a b c d f g
+//     a | d g b f a c
+//     b | c f a g b d
+//     c | g d f b c a
+//     d | f c g a d b
+//     f | a b c d f g
+//     g | b a d c g f
 fn with_server(scenario: fn()) {
+  scenarios.run(main, settings: ["--listen", "127.0.0.1:8090", "--seed", "28"], scenario)
+}
+
+fn with_unseeded_server(scenario: fn()) {
   scenarios.run(main, settings: ["--listen", "127.0.0.1:8090"], scenario)
 }
 
@@ -16,12 +29,19 @@ fn say(student: Str, line: Str) -> Text {
 
 test "a student gets the promised questions and no more" with scenarios {
   with_server(() => {
-    expect receive("ann").ends_with("\nready: 6 questions about a b c d\n")
-    expect say("ann", "ask b b") == "answer: [1] b*b = c (5 questions left)"
-    _ = say("ann", "ask a a\nask a b\nask a c")
-    expect say("ann", "ask c b") == "answer: [5] c*b = d (1 question left)"
-    expect say("ann", "ask d b") == "answer: [6] d*b = a (0 questions left)"
+    expect receive("ann").ends_with("\nready: 8 questions about a b c d f g\n")
+    expect say("ann", "ask b b") == "answer: [1] b*b = f (7 questions left)"
+    _ = say("ann", "ask a a\nask a b\nask a c\nask a d\nask a f")
+    expect say("ann", "ask c b") == "answer: [7] c*b = d (1 question left)"
+    expect say("ann", "ask d b") == "answer: [8] d*b = c (0 questions left)"
     expect say("ann", "ask d d") == "error: the questions are over"
+  })
+}
+
+test "without a seed, students get different groups" with scenarios {
+  with_unseeded_server(() => {
+    greetings = List.filled_by(20, i => receive("student-{i}"))
+    expect Set.of(greetings).size > 1
   })
 }
 

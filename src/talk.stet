@@ -2,9 +2,9 @@
 import net
 import tasks
 import server/listener
+import ./collection { NamedGroup }
 import ./commands
 import ./exam { Exam }
-import ./group { Group }
 import ./replies
 
 const max_line_size = 1024
@@ -19,8 +19,8 @@ pub const options: listener.Options = listener.Options {
 // What the connection does after a line.
 type Next = reply(Text) | quit
 
-pub fn handle_connection(edit connection: listener.Connection, hidden: Group) {
-  var sitting = Exam(hidden)
+pub fn handle_connection(edit connection: listener.Connection, hidden: NamedGroup) {
+  var sitting = Exam(hidden.group)
   connection.send("{replies.greeting(sitting)}\n")
   loop {
     line = next_line(edit connection)

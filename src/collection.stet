@@ -1,0 +1,107 @@
+// Generates the groups that can be hidden, and draws one for an exam.
+import arrays
+import random
+import ./group { Element, Group, GroupSize }
+
+pub data NamedGroup { title: Text, group: Group }
+
+// Every group of 4 to 12 elements, up to isomorphism. Prime sizes are left out, since the size
+// alone would give such a group away.
+const all: List<NamedGroup> = [
+  cyclic(4),
+  direct_product([2, 2]),
+  cyclic(6),
+  dihedral(3),
+  cyclic(8),
+  direct_product([4, 2]),
+  direct_product([2, 2, 2]),
+  dihedral(4),
+  dicyclic(2),
+  cyclic(9),
+  direct_product([3, 3]),
+  cyclic(10),
+  dihedral(5),
+  cyclic(12),
+  direct_product([6, 2]),
+  dihedral(6),
+  dicyclic(3),
+  tetrahedral(),
+]
+
+// Chooses a group and shuffles its names. The same seed gives the same table.
+pub fn draw(seed: u64) -> NamedGroup {
+  var rng = random.new(seed)
+  chosen = all[rng.below(all.size)]
+  NamedGroup { title: chosen.title, group: shuffled(chosen.group, edit rng) }
+}
+
+fn shuffled(original: Group, edit rng: random.Rng) -> Group {
+  var old_names = List.filled_by(original.size, element => Element(element))
+  rng.shuffle(edit old_names)
+
+  var new_names: [Element; group.max_size] = [0; group.max_size]
+  for new_name, old_name in old_names { new_names[old_name] = new_name }
+
+  build(original.size, (x, y) => new_names[original.times(old_names[x], old_names[y])])
+}
+
+fn build(size: GroupSize, multiply: fn(Element, Element) -> Element) -> Group {
+  Group.of(size, multiply) else panic("a generated table isn't a group")
+}
+
+fn cyclic(n: GroupSize) -> NamedGroup {
+  NamedGroup { title: "the cyclic group C{n}", group: build(n, (x, y) => (x + y) % n) }
+}
+
+// The product of cyclic groups of these sizes. An element has a digit for each, and digits are
+// added without carrying.
+fn direct_product(factors: [Int]) -> NamedGroup {
+  var product = cyclic(1).group
+  for n in factors {
+    product = build(product.size * n, (x, y) => product.times(x / n, y / n) * n + (x + y) % n)
+  }
+
+  NamedGroup { title: "the product {factors.map(n => "C{n}").join(" x ")}", group: product }
+}
+
+fn dihedral(n: Int) -> NamedGroup {
+  title = "the dihedral group D{n}, the symmetries of a regular {n}-gon"
+  NamedGroup { title, group: turns_and_flips(n, 0) }
+}
+
+fn dicyclic(n: Int) -> NamedGroup {
+  title = if n == 2 { "the quaternion group Q8" } else { "the dicyclic group Dic{n}" }
+  NamedGroup { title, group: turns_and_flips(2 * n, n) }
+}
+
+// The group in which r has order n, s r = r^-1 s and s^2 = r^flip_squared. The element r^i s^j has
+// the number i + n * j.
+fn turns_and_flips(n: Int, flip_squared: Int) -> Group {
+  build(2 * n, (x, y) => match (x >= n, y >= n) {
+    (false, false) => (x + y) % n
+    (false, true) => (x + y) % n + n
+    (true, false) => (x - y).floor_mod(n) + n
+    (true, true) => (x - y + flip_squared).floor_mod(n)
+  })
+}
+
+// The even permutations of four points, which a 3-cycle and a double swap generate.
+fn tetrahedral() -> NamedGroup {
+  generators = [[1, 2, 0, 3], [1, 0, 3, 2]]
+  var found: List<[Int; 4]> = [[0, 1, 2, 3]], next = 0
+  while next < found.size {
+    for generator in generators { found.push_unique(compose(found[next], generator)) }
+    next += 1
+  }
+
+  NamedGroup {
+    title: "the alternating group A4, the rotations of a tetrahedron",
+    group: build(found.size, (x, y) => {
+      found.find(compose(found[x], found[y])) else panic("a permutation wasn't generated")
+    }),
+  }
+}
+
+fn compose(outer: [Int; 4], inner: [Int; 4]) -> [Int; 4] {
+  arrays.map(inner, point => outer[point])
+}

@@ -1,0 +1,57 @@
+// The orders of a group's elements, which tell apart any two groups of up to 12 elements.
+fn orders(subject: Group) -> List<Int> {
+  List
+    .filled_by(subject.size, element => {
+      var power: Element = element, order = 1
+      while power != subject.identity {
+        power = subject.times(power, element)
+        order += 1
+      }
+
+      order
+    })
+    .sorted()
+}
+
+fn orders_of(title: Str) -> List<Int> {
+  named = all.first_where(named => named.title.contains(title)) else panic("no such group")
+  orders(named.group)
+}
+
+test "the collection has each group of its sizes once" {
+  expect Set.of(all.map(named => orders(named.group))).size == all.size
+  counts = List.filled_by(13, size => all.count(named => named.group.size == size))
+  expect counts == [0, 0, 0, 0, 2, 0, 2, 0, 5, 2, 2, 0, 5]
+}
+
+test "the groups are the ones that their titles name" {
+  for n in [4, 6, 8, 9, 10, 12] { expect orders_of("cyclic group C{n}").last() == n }
+
+  expect orders_of("C2 x C2") == [1, 2, 2, 2]
+  expect orders_of("D3") == [1, 2, 2, 2, 3, 3]
+  expect orders_of("C4 x C2") == [1, 2, 2, 2, 4, 4, 4, 4]
+  expect orders_of("C2 x C2 x C2") == [1, 2, 2, 2, 2, 2, 2, 2]
+  expect orders_of("D4") == [1, 2, 2, 2, 2, 2, 4, 4]
+  expect orders_of("Q8") == [1, 2, 4, 4, 4, 4, 4, 4]
+  expect orders_of("C3 x C3") == [1, 3, 3, 3, 3, 3, 3, 3, 3]
+  expect orders_of("D5") == [1, 2, 2, 2, 2, 2, 5, 5, 5, 5]
+  expect orders_of("C6 x C2") == [1, 2, 2, 2, 3, 3, 6, 6, 6, 6, 6, 6]
+  expect orders_of("D6") == [1, 2, 2, 2, 2, 2, 2, 2, 3, 3, 6, 6]
+  expect orders_of("Dic3") == [1, 2, 3, 3, 4, 4, 4, 4, 4, 4, 6, 6]
+  expect orders_of("A4") == [1, 2, 2, 2, 3, 3, 3, 3, 3, 3, 3, 3]
+}
+
+test "shuffling changes only the names" (seed: u64) {
+  drawn = draw(seed)
+  expect orders(drawn.group) == orders_of(drawn.title)
+}
+
+test "every group is drawn, with its identity under every name" {
+  var seen = Set<(Text, Element)>()
+  for seed in 0..2000 {
+    drawn = draw(u64(seed))
+    seen.add((drawn.title, drawn.group.identity))
+  }
+
+  expect seen.size == all.sum(named => named.group.size)
+}
