@@ -1,0 +1,88 @@
+// Decides whether a statement is true of a group, and finds the products that refute it if not.
+import ./group { Element, Group, Product }
+import ./statement { Members, Order, Statement, has_order, is_subgroup, power }
+import ./theorems
+
+pub type Counterexample =
+  // The element isn't its own square, as the identity would be.
+  | not_identity(square: Product)
+  // The powers x, x^2, ... reach the identity too soon, or haven't at the claimed order. The square
+  // of the last one shows the student whether it's the identity.
+  | wrong_order(powers: List<Element>, square: Product)
+  // Two members have a product outside the set.
+  | not_closed(escape: Product)
+
+// Whether all of the counterexample is in the group's table, and it contradicts the statement.
+pub spec fn Counterexample.refutes(self, claimed: Statement, world: Group) -> Bool {
+  match (self, claimed) {
+    (:not_identity(square), :identity(element)) =>
+      square == world.product(element, element) and square.value != element
+    (:wrong_order(powers, square), :order(element, order)) => {
+      last = powers.last() else return false
+      (every index, value in powers { value == power(world, element, index + 1) })
+        and square == world.product(last, last)
+        and if square.value == last { powers.size < order } else { powers.size == order }
+    }
+    (:not_closed(escape), :subgroup(members)) => world.confirms(escape)
+      and members.has(escape.left)
+      and members.has(escape.right)
+      and not members.has(escape.value)
+    else => false
+  }
+}
+
+pub fn find(world: Group, claimed: Statement) -> Counterexample? {
+  proved require claimed.is_about(world)
+  claim (result is none) == claimed.holds_in(world)
+  claim if result is some(found) { found.refutes(claimed, world) }
+
+  match claimed {
+    :identity(element) => against_identity(world, element)
+    :order(element, order) => against_order(world, element, order)
+    :subgroup(members) => against_subgroup(world, members)
+  }
+}
+
+fn against_identity(world: Group, element: Element) -> Counterexample? {
+  proved require world.has(element)
+  claim (result is none) == statement.is_identity(world, element)
+
+  proof theorems.only_the_identity_is_its_own_square(world, element)
+  if element == world.identity { none } else { :not_identity(world.product(element, element)) }
+}
+
+// However large the claimed order is, the powers stop at the true one.
+fn against_order(world: Group, element: Element, order: Order) -> Counterexample? {
+  proved require world.has(element)
+  claim (result is none) == has_order(world, element, order)
+  claim if result is some(found) { found.refutes(:order(element, order), world) }
+
+  var powers: List<Element> = [element], last = element
+  while powers.size < order and last != world.identity {
+    invariant 1 <= powers.size <= order and last == powers[powers.size - 1]
+    invariant every index, value in powers { value == power(world, element, index + 1) }
+    invariant every exponent in 1..powers.size { power(world, element, exponent) != world.identity }
+
+    last = world.times(last, element)
+    powers.push(last)
+  }
+
+  proof theorems.only_the_identity_is_its_own_square(world, last)
+  if powers.size == order and last == world.identity { return none }
+  :wrong_order(powers, world.product(last, last))
+}
+
+fn against_subgroup(world: Group, members: Members) -> Counterexample? {
+  proved require every member in members { world.has(member) }
+  claim (result is none) == is_subgroup(world, members)
+  claim if result is some(found) { found.refutes(:subgroup(members), world) }
+
+  for x in members {
+    for y in members {
+      if not members.has(world.times(x, y)) { return :not_closed(world.product(x, y)) }
+    }
+  }
+
+  proof theorems.closed_sets_are_subgroups(world, members)
+  none
+}

@@ -1,0 +1,36 @@
+// Addition modulo 6, so 0 is the identity.
+fn sixes() -> Group { Group.of(6, (x, y) => (x + y) % 6) else panic("not a group") }
+
+fn equation(left: Element, right: Element, value: Element) -> Product {
+  Product { left, right, value }
+}
+
+fn subgroup(members: [Element]) -> Statement { :subgroup(Set.of(members)) }
+
+test "a true statement has no counterexample" {
+  expect find(sixes(), :identity(0)) is none
+  expect find(sixes(), :order(0, 1)) is none
+  expect find(sixes(), :order(4, 3)) is none
+  expect find(sixes(), subgroup([0])) is none
+  expect find(sixes(), subgroup([4, 0, 2])) is none
+}
+
+test "a false identity is refuted by its square" {
+  expect find(sixes(), :identity(3)) == :not_identity(equation(3, 3, 0))
+}
+
+test "an order that's too small is refuted by that power" {
+  expect find(sixes(), :order(1, 1)) == :wrong_order([1], equation(1, 1, 2))
+  expect find(sixes(), :order(1, 3)) == :wrong_order([1, 2, 3], equation(3, 3, 0))
+}
+
+test "an order that's too large is refuted by an earlier return to the identity" {
+  order = each(4, 6, Int.max_value())
+  expect find(sixes(), :order(2, order)) == :wrong_order([2, 4, 0], equation(0, 0, 0))
+  expect find(sixes(), :order(0, order)) == :wrong_order([0], equation(0, 0, 0))
+}
+
+test "a set that isn't a subgroup is refuted by a product outside it" {
+  expect find(sixes(), subgroup([0, 2, 3, 4])) == :not_closed(equation(2, 3, 5))
+  expect find(sixes(), subgroup([2, 4])) == :not_closed(equation(2, 4, 0))
+}

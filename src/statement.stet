@@ -1,0 +1,55 @@
+// What a student can claim about a group, and what it means for such a statement to be true.
+import ./group { Element, Group }
+
+pub type Order = Int where it >= 1
+pub type Members = Set<Element> where not it.is_empty()
+
+pub type Statement =
+  | identity(element: Element)
+  | order(element: Element, order: Order)
+  | subgroup(members: Members)
+
+// Whether the group has every element that the statement names.
+pub spec fn Statement.is_about(self, world: Group) -> Bool {
+  match self {
+    :identity(element) | :order(element, _) => world.has(element)
+    :subgroup(members) => every member in members { world.has(member) }
+  }
+}
+
+// These are the textbook definitions. The code takes shortcuts, which are proved against them.
+pub spec fn Statement.holds_in(self, world: Group) -> Bool {
+  match self {
+    :identity(element) => is_identity(world, element)
+    :order(element, order) => has_order(world, element, order)
+    :subgroup(members) => is_subgroup(world, members)
+  }
+}
+
+pub spec fn is_identity(world: Group, element: Element) -> Bool {
+  every x in 0..world.size {
+    world.times(element, x) == x and world.times(x, element) == x
+  }
+}
+
+pub spec fn has_order(world: Group, element: Element, order: Int) -> Bool {
+  power(world, element, order) == world.identity
+    and every exponent in 1..order { power(world, element, exponent) != world.identity }
+}
+
+pub spec fn is_subgroup(world: Group, members: Set<Element>) -> Bool {
+  members.has(world.identity) and is_closed(world, members) and every x in members {
+    any y in members { world.times(x, y) == world.identity }
+  }
+}
+
+pub spec fn is_closed(world: Group, members: Set<Element>) -> Bool {
+  every x in members, y in members { members.has(world.times(x, y)) }
+}
+
+pub spec fn power(world: Group, element: Element, exponent: Int) -> Element {
+  claim if world.has(element) { world.has(result) }
+
+  if exponent <= 0 { return world.identity }
+  world.times(power(world, element, exponent - 1), element)
+}

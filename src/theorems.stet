@@ -1,0 +1,72 @@
+// The facts of group theory that the grading relies on.
+import ./group { Element, Group }
+import ./statement { Members, is_closed, is_identity, is_subgroup }
+
+// An element that leaves any one element unchanged is the identity.
+pub proof fn cancellation(world: Group, x: Element, y: Element) {
+  require world.has(x), world.has(y)
+  claim if world.times(x, y) == y or world.times(y, x) == y { x == world.identity }
+}
+
+pub proof fn only_the_identity_is_its_own_square(world: Group, x: Element) {
+  require world.has(x)
+  claim is_identity(world, x) == (world.times(x, x) == x)
+  claim (x == world.identity) == (world.times(x, x) == x)
+
+  cancellation(world, x, x)
+}
+
+pub proof fn associativity(world: Group, x: Element, y: Element, z: Element) {
+  require world.has(x), world.has(y), world.has(z)
+  claim world.times(world.times(x, y), z) == world.times(x, world.times(y, z))
+}
+
+proof fn rows_have_no_repeats(world: Group, x: Element, y: Element, z: Element) {
+  require world.has(x), world.has(y), world.has(z), world.times(x, y) == world.times(x, z)
+  claim y == z
+
+  // Multiply both sides by the inverse of x.
+  prove every inverse in 0..world.size {
+    if world.times(inverse, x) == world.identity { y == z }
+  } by {
+    associativity(world, inverse, x, y)
+    associativity(world, inverse, x, z)
+  }
+}
+
+// Multiplying a closed set by one of its members only rearranges it.
+proof fn reaches_every_member(world: Group, members: Members, x: Element, target: Element) {
+  require every member in members { world.has(member) }
+  require is_closed(world, members), members.has(x), members.has(target)
+  claim any y in members { world.times(x, y) == target }
+
+  prove every y in members, z in members {
+    if world.times(x, y) == world.times(x, z) { y == z }
+  } by {
+    rows_have_no_repeats(world, x, y, z)
+  }
+
+  pigeonhole(members.keys(), y => world.times(x, y), members.keys())
+}
+
+// The finite subgroup test.
+pub proof fn closed_sets_are_subgroups(world: Group, members: Members) {
+  require every member in members { world.has(member) }
+  require is_closed(world, members)
+  claim is_subgroup(world, members)
+
+  first = members.keys()[0]
+  reaches_every_member(world, members, first, first)
+  prove every y in members {
+    if world.times(first, y) == first { y == world.identity }
+  } by {
+    cancellation(world, y, first)
+  }
+
+  prove members.has(world.identity)
+  prove every x in members {
+    any y in members { world.times(x, y) == world.identity }
+  } by {
+    reaches_every_member(world, members, x, world.identity)
+  }
+}
