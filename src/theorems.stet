@@ -21,6 +21,14 @@ pub proof fn associativity(world: Group, x: Element, y: Element, z: Element) {
   claim world.times(world.times(x, y), z) == world.times(x, world.times(y, z))
 }
 
+pub proof fn inverses_commute(world: Group, x: Element, y: Element) {
+  require world.has(x), world.has(y)
+  claim if world.times(x, y) == world.identity { world.times(y, x) == world.identity }
+
+  associativity(world, x, y, x)
+  cancellation(world, world.times(y, x), x)
+}
+
 proof fn rows_have_no_repeats(world: Group, x: Element, y: Element, z: Element) {
   require world.has(x), world.has(y), world.has(z), world.times(x, y) == world.times(x, z)
   claim y == z
