@@ -1,6 +1,6 @@
 // The facts of group theory that the grading relies on.
 import ./group { Element, Group }
-import ./statement { Members, is_closed, is_identity, is_subgroup }
+import ./statement { Members, has_order, is_closed, is_identity, is_subgroup, power }
 
 // An element that leaves any one element unchanged is the identity.
 pub proof fn cancellation(world: Group, x: Element, y: Element) {
@@ -76,5 +76,50 @@ pub proof fn closed_sets_are_subgroups(world: Group, members: Members) {
     any y in members { world.times(x, y) == world.identity }
   } by {
     reaches_every_member(world, members, x, world.identity)
+  }
+}
+
+pub proof fn exponents_add(world: Group, x: Element, i: Int, j: Int) {
+  require world.has(x), i >= 0, j >= 0
+  claim world.times(power(world, x, i), power(world, x, j)) == power(world, x, i + j)
+
+  if j > 0 {
+    exponents_add(world, x, i, j - 1)
+    associativity(world, power(world, x, i), power(world, x, j - 1), x)
+  }
+}
+
+proof fn powers_repeat(world: Group, x: Element, period: Int, exponent: Int) {
+  require world.has(x), period >= 1, exponent >= 0, power(world, x, period) == world.identity
+  decreases exponent
+  claim power(world, x, exponent) == power(world, x, exponent % period)
+
+  if exponent >= period {
+    powers_repeat(world, x, period, exponent - period)
+    exponents_add(world, x, exponent - period, period)
+  }
+}
+
+// If x^n and an earlier power x^k are both the identity, then so is x^d for a proper divisor d of
+// n. This is Euclid's descent.
+proof fn returns_at_a_divisor(world: Group, x: Element, n: Int, k: Int) {
+  require world.has(x), 1 <= k < n
+  require power(world, x, n) == world.identity, power(world, x, k) == world.identity
+  decreases k
+  claim any d in 1..n { n % d == 0 and power(world, x, d) == world.identity }
+
+  if n % k != 0 {
+    powers_repeat(world, x, k, n)
+    returns_at_a_divisor(world, x, n, n % k)
+  }
+}
+
+pub proof fn only_divisors_need_checking(world: Group, x: Element, n: Int) {
+  require world.has(x), n >= 1, power(world, x, n) == world.identity
+  require every d in 1..n { n % d != 0 or power(world, x, d) != world.identity }
+  claim has_order(world, x, n)
+
+  prove every k in 1..n { power(world, x, k) != world.identity } by {
+    returns_at_a_divisor(world, x, n, k)
   }
 }

@@ -1,0 +1,138 @@
+// Decides whether cited products establish a statement, by checking rules 4 to 6. It never sees the
+// hidden group, so a lucky guess can't pass.
+import ./deduction { Knowledge }
+import ./group { Element, Group }
+import ./statement { Members, Order, Statement, has_order, is_subgroup, power }
+import ./theorems
+
+// The first thing that a proof lacks.
+pub type Gap =
+  | identity_not_shown
+  | power_not_shown(element: Element, exponent: Int)
+  | product_not_shown(left: Element, right: Element)
+  | contradicted
+
+// Whether the statement is true in every group that the knowledge could have come from.
+pub spec fn establishes(known: Knowledge, claimed: Statement) -> Bool {
+  every world: Group {
+    if known.is_true_of(world) and claimed.is_about(world) { claimed.holds_in(world) }
+  }
+}
+
+// Returns none if the proof is complete.
+pub fn find_gap(known: Knowledge, claimed: Statement) -> Gap? {
+  claim if result is none { establishes(known, claimed) }
+
+  match claimed {
+    :identity(element) => identity_gap(known, element)
+    :order(element, order) => order_gap(known, element, order)
+    :subgroup(members) => subgroup_gap(known, members)
+  }
+}
+
+fn identity_gap(known: Knowledge, element: Element) -> Gap? {
+  identity = known.identity else return :identity_not_shown
+  if element == identity { none } else { :contradicted }
+}
+
+fn order_gap(known: Knowledge, element: Element, order: Order) -> Gap? {
+  claim every world: Group {
+    if result is none and known.is_true_of(world) and world.has(element) {
+      has_order(world, element, order)
+    }
+  } by {
+    theorems.only_divisors_need_checking(world, element, order)
+  }
+
+  if order > known.size { return :contradicted }
+  identity = known.identity else return :identity_not_shown
+  powers = known_powers(known, element, order)
+  for exponent in 1..order + 1 {
+    if order % exponent != 0 { continue }
+    value = powers[exponent] else return :power_not_shown(element, exponent)
+    if (value == identity) != (exponent == order) { return :contradicted }
+  }
+
+  none
+}
+
+// The powers of an element, by exponent, with none for each one that isn't known.
+fn known_powers(known: Knowledge, element: Element, highest: Order) -> List<Element?> {
+  claim result.size == highest + 1
+  claim every world: Group {
+    if known.is_true_of(world) and world.has(element) { are_powers(result, world, element) }
+  }
+
+  var powers: List<Element?> = [known.identity, element]
+  while powers.size <= highest {
+    invariant every world: Group {
+      if known.is_true_of(world) and world.has(element) { are_powers(powers, world, element) }
+    }
+
+    powers.push(next_power(known, powers))
+  }
+
+  powers
+}
+
+spec fn are_powers(powers: [Element?], world: Group, element: Element) -> Bool {
+  every exponent, value in powers { value is none or value == power(world, element, exponent) }
+}
+
+// Looks for two known powers whose exponents add up to the next one, and whose product is known.
+fn next_power(known: Knowledge, powers: [Element?]) -> Element? {
+  claim every world: Group, element: Element {
+    if are_powers(powers, world, element) and known.is_true_of(world) and world.has(element) {
+      result is none or result == power(world, element, powers.size)
+    }
+  }
+
+  for i in 1..powers.size {
+    left = powers[i] else continue
+    right = powers[powers.size - i] else continue
+    prove every world: Group, element: Element {
+      if world.has(element) {
+        world.times(power(world, element, i), power(world, element, powers.size - i))
+          == power(world, element, powers.size)
+      }
+    } by {
+      theorems.exponents_add(world, element, i, powers.size - i)
+    }
+
+    if known.times(left, right) is some(value) { return value }
+  }
+
+  none
+}
+
+fn subgroup_gap(known: Knowledge, members: Members) -> Gap? {
+  claim (result is none) == is_known_closed(known, members)
+  claim if result is none { establishes(known, :subgroup(members)) } by {
+    known_closure_is_enough(known, members)
+  }
+
+  for x in members {
+    for y in members {
+      value = known.times(x, y) else return :product_not_shown(x, y)
+      if not members.has(value) { return :contradicted }
+    }
+  }
+
+  none
+}
+
+spec fn is_known_closed(known: Knowledge, members: Set<Element>) -> Bool {
+  every x in members, y in members { known.times(x, y) is some(value) and members.has(value) }
+}
+
+proof fn known_closure_is_enough(known: Knowledge, members: Members) {
+  require is_known_closed(known, members)
+  claim every world: Group {
+    if known.is_true_of(world) and Statement.subgroup(members).is_about(world) {
+      is_subgroup(world, members)
+    }
+  } by {
+    prove every x in members, y in members { known.times(x, y) == world.times(x, y) }
+    theorems.closed_sets_are_subgroups(world, members)
+  }
+}

@@ -1,0 +1,44 @@
+import ./group { Product }
+
+fn gap(claimed: Statement, equations: [(Element, Element, Element)]) -> Gap? {
+  cited = equations.map(((left, right, value)) => Product { left, right, value })
+  find_gap(deduction.deduce(8, cited), claimed)
+}
+
+fn subgroup(members: [Element]) -> Statement { :subgroup(Set.of(members)) }
+
+test "an identity needs a product that it leaves unchanged" {
+  expect gap(:identity(0), [(3, 0, 3)]) is none
+  expect gap(:identity(0), []) == :identity_not_shown
+  expect gap(:identity(0), [(4, 4, 0)]) == :identity_not_shown
+  expect gap(:identity(3), [(3, 0, 3)]) == :contradicted
+}
+
+test "an order needs the identity as well as the powers" {
+  expect gap(:order(4, 2), [(4, 4, 0)]) == :identity_not_shown
+  expect gap(:order(4, 2), [(0, 0, 0)]) == :power_not_shown(4, 2)
+  expect gap(:order(4, 2), [(4, 4, 0), (0, 4, 4)]) is none
+  expect gap(:order(0, 1), [(0, 4, 4)]) is none
+}
+
+test "an order can be shown by squaring" {
+  expect gap(:order(1, 8), [(1, 1, 2), (2, 2, 4), (4, 4, 0), (0, 0, 0)]) is none
+  expect gap(:order(1, 8), [(1, 1, 2), (4, 4, 0), (0, 0, 0)]) == :power_not_shown(1, 4)
+}
+
+test "a multiple of the order isn't the order" {
+  expect gap(:order(4, each(4, 6, 1 << 62)), [(4, 4, 0), (0, 0, 0)]) == :contradicted
+}
+
+test "a subgroup needs every product of its members" {
+  expect gap(subgroup([0]), []) == :product_not_shown(0, 0)
+  expect gap(subgroup([0, 4]), [(0, 0, 0)]) == :product_not_shown(4, 4)
+  expect gap(subgroup([0, 4]), [(0, 0, 0), (4, 4, 0)]) is none
+  expect gap(subgroup([4]), [(4, 4, 0)]) == :contradicted
+}
+
+test "two flips make a subgroup of four only once they're shown to commute" {
+  klein = subgroup([0, 1, 2, 3])
+  expect gap(klein, [(0, 0, 0), (1, 1, 0), (2, 2, 0), (1, 2, 3)]) == :product_not_shown(2, 1)
+  expect gap(klein, [(0, 0, 0), (1, 1, 0), (2, 2, 0), (1, 2, 3), (2, 1, 3)]) is none
+}
