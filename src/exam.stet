@@ -1,17 +1,36 @@
 // One student's exam: the hidden group, and what the student has done so far.
+import ./counterexample { Counterexample }
+import ./deduction
+import ./evidence { Gap }
 import ./group { Element, Group, Product }
+import ./statement { Statement }
 
 // An exam is unique, so that nobody can get extra answers out of a copy.
-pub unique type Exam { hidden: Group, pub readonly answers: List<Product> = [] }
+pub unique type Exam {
+  hidden: Group,
+  pub readonly answers: List<Product> = [],
+  has_stopped_asking: Bool = false,
+  pub readonly credited: List<Statement> = [],
+}
   claim every method { @hidden == old @hidden }
   claim @hidden.agrees_with(@answers)
   claim @answers.size <= @hidden.size + spare_questions
+  // There's no way back from claim mode, whose verdicts give away more of the table.
+  claim every method { @questions_left() <= old @questions_left() }
+  claim every claimed in @credited { claimed.holds_in(@hidden) }
+  claim every i in 0..@credited.size, j in 0..i { @credited[i] != @credited[j] }
 
 // Why a request was turned down. A refusal leaves the exam as it was.
-pub type Refusal = no_such_element(Element) | questions_are_over
+pub type Refusal =
+  | no_such_element(Element)
+  | questions_are_over
+  | still_asking
+  | no_such_answer(Int)
 
 // An answer is cited by its number, which counts from 1.
 pub data Answer { number: Int, product: Product }
+
+pub type Verdict = proved | proved_again | unproved(Gap) | refuted(Counterexample)
 
 // A student gets one question for each element, and this many more.
 const spare_questions = 2
@@ -20,7 +39,11 @@ pub fn Exam.new(hidden: Group) -> Exam { Exam { hidden } }
 
 pub fn Exam.group_size(self) -> group.GroupSize { @hidden.size }
 
-pub fn Exam.questions_left(self) -> Int { @hidden.size + spare_questions - @answers.size }
+pub fn Exam.questions_left(self) -> Int {
+  if @has_stopped_asking { 0 } else { @hidden.size + spare_questions - @answers.size }
+}
+
+pub fn Exam.is_in_claim_mode(self) -> Bool { @questions_left() == 0 }
 
 // A repeated question costs nothing, and gets its earlier answer.
 pub fn Exam.ask(edit self, left: Element, right: Element) -> Answer fails Refusal {
@@ -35,7 +58,7 @@ pub fn Exam.ask(edit self, left: Element, right: Element) -> Answer fails Refusa
   claim (old @answers).is_prefix_of(@answers)
   claim @questions_left() >= old @questions_left() - 1
 
-  if @questions_left() == 0 { fail Refusal.questions_are_over }
+  if @is_in_claim_mode() { fail Refusal.questions_are_over }
   if not @hidden.has(left) { fail Refusal.no_such_element(left) }
   if not @hidden.has(right) { fail Refusal.no_such_element(right) }
 
@@ -43,4 +66,57 @@ pub fn Exam.ask(edit self, left: Element, right: Element) -> Answer fails Refusa
   if @answers.find(product) is some(index) { return Answer { number: index + 1, product } }
   @answers.push(product)
   Answer { number: @answers.size, product }
+}
+
+// Gives up any questions that are left.
+pub fn Exam.enter_claim_mode(edit self) { @has_stopped_asking = true }
+
+// Grades a statement, which the student defends with the numbers of earlier answers.
+pub fn Exam.defend(edit self, claimed: Statement, citations: [Int]) -> Verdict fails Refusal {
+  claim succeeds
+    == (@is_in_claim_mode()
+      and claimed.is_about(@hidden)
+      and citations.all(n => 1 <= n <= @answers.size))
+  claim if fails { identical(self, old self) }
+  claim if succeeds {
+    @credited == if result is :proved { old @credited + [claimed] } else { old @credited }
+  }
+
+  // Exactly the false statements are rejected, and each with a counterexample.
+  claim if succeeds { (result is :refuted(_)) == not claimed.holds_in(@hidden) }
+  claim if succeeds and result is :refuted(found) { found.refutes(claimed, @hidden) }
+
+  // A proof would have been right whichever group had given the cited answers.
+  claim if succeeds and result is :proved | :proved_again {
+    every world: Group {
+      if world.size == @hidden.size and citations.all(n => world.confirms(@answers[n - 1])) {
+        claimed.holds_in(world)
+      }
+    }
+  }
+
+  if not @is_in_claim_mode() { fail Refusal.still_asking }
+  if claimed.element_outside(@hidden) is some(element) { fail Refusal.no_such_element(element) }
+  cited = @look_up(citations)
+
+  if counterexample.find(@hidden, claimed) is some(found) { return :refuted(found) }
+  known = deduction.deduce(@hidden.size, cited)
+  if evidence.find_gap(known, claimed) is some(gap) { return :unproved(gap) }
+  if @credited.has(claimed) { return :proved_again }
+  @credited.push(claimed)
+  :proved
+}
+
+fn Exam.look_up(self, citations: [Int]) -> List<Product> fails Refusal {
+  claim succeeds == citations.all(n => 1 <= n <= @answers.size)
+  claim if succeeds { result.size == citations.size }
+  claim if succeeds {
+    every i in 0..result.size { result[i] == @answers[citations[i] - 1] }
+  }
+
+  for number in citations {
+    if not (1 <= number <= @answers.size) { fail Refusal.no_such_answer(number) }
+  }
+
+  citations.map(number => @answers[number - 1])
 }

@@ -31,6 +31,8 @@ pub fn refusal(reason: Refusal) -> Text {
   match reason {
     :no_such_element(element) => "error: this group has no element {name(element)}"
     :questions_are_over => "error: the questions are over"
+    :still_asking => "error: first type claim, which ends your questions"
+    :no_such_answer(number) => "error: there is no answer {number} to cite"
   }
 }
 

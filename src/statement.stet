@@ -17,6 +17,15 @@ pub spec fn Statement.is_about(self, world: Group) -> Bool {
   }
 }
 
+pub fn Statement.element_outside(self, world: Group) -> Element? {
+  claim (result is none) == @is_about(world)
+
+  match self {
+    :identity(element) | :order(element, _) => if world.has(element) { none } else { element }
+    :subgroup(members) => members.keys().first_where(member => not world.has(member))
+  }
+}
+
 // These are the textbook definitions. The code takes shortcuts, which are proved against them.
 pub spec fn Statement.holds_in(self, world: Group) -> Bool {
   match self {
