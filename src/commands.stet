@@ -1,22 +1,64 @@
 // Reads the lines that a student sends.
 import ./group { Element }
 import ./names
+import ./statement { Members, Order, Statement }
 
-pub type Command = ask(left: Element, right: Element) | help | quit
+pub type Command =
+  | ask(left: Element, right: Element)
+  | enter_claim_mode
+  | defend(claimed: Statement, citations: List<Int>)
+  | rules
+  | help
+  | quit
 
-pub type SyntaxError = unknown_command | not_a_name | usage(form: Text)
+pub type SyntaxError =
+  | unknown_command
+  | not_a_name
+  | not_an_order
+  | not_a_citation
+  | usage(form: Text)
 
 // Case doesn't matter, and a star or a comma counts as a space, so `ASK a*b` is `ask a b`.
 pub fn parse(line: [u8]) -> Command fails SyntaxError {
   text = line.utf8_lossy().lower_ascii().replace("*", " ").replace(",", " ")
-  match text.words().list() {
+  words = text.words().list()
+  match words {
     ["ask", left, right] => :ask(parse_element(left), parse_element(right))
     ["ask", ..] => fail SyntaxError.usage("ask X Y")
+    ["claim"] => :enter_claim_mode
+    ["claim", ..] => parse_defense(words[1..])
+    ["rules"] => :rules
     ["help"] => :help
     ["quit"] => :quit
+    else => parse_defense(words)
+  }
+}
+
+fn parse_defense(words: [Str]) -> Command {
+  at = words.find("by") else return :defend(parse_statement(words), [])
+  :defend(parse_statement(words[..at]), words[at + 1..].map(word => parse_citation(word)))
+}
+
+fn parse_statement(words: [Str]) -> Statement {
+  match words {
+    ["identity", element] => :identity(parse_element(element))
+    ["identity", ..] => fail SyntaxError.usage("identity X by 1 2 ...")
+    ["order", element, order] => :order(parse_element(element), parse_order(order))
+    ["order", ..] => fail SyntaxError.usage("order X N by 1 2 ...")
+    ["subgroup", ..] => {
+      members = Set.of(words[1..].map(word => parse_element(word)))
+      :subgroup(Members.of(members) else fail SyntaxError.usage("subgroup X Y ... by 1 2 ..."))
+    }
     else => fail SyntaxError.unknown_command
   }
 }
+
+fn parse_order(word: Str) -> Order {
+  number = word.to_int() else fail SyntaxError.not_an_order
+  Order.of(number) else fail SyntaxError.not_an_order
+}
+
+fn parse_citation(word: Str) -> Int { word.to_int() else fail SyntaxError.not_a_citation }
 
 fn parse_element(word: Str) -> Element {
   names.element_named(word) else fail SyntaxError.not_a_name

@@ -33,7 +33,7 @@ test "a student gets the promised questions and no more" with scenarios {
     expect say("ann", "ask b b") == "answer: [1] b*b = f (7 questions left)"
     _ = say("ann", "ask a a\nask a b\nask a c\nask a d\nask a f")
     expect say("ann", "ask c b") == "answer: [7] c*b = d (1 question left)"
-    expect say("ann", "ask d b") == "answer: [8] d*b = c (0 questions left)"
+    expect say("ann", "ask d b") == "answer: [8] d*b = c (0 questions left, so claim mode begins)"
     expect say("ann", "ask d d") == "error: the questions are over"
   })
 }
@@ -54,6 +54,66 @@ test "repeats and slips cost no question" with scenarios {
     expect say("ann", "aks a b") == "error: unknown command, try help"
     expect say("ann", "ask a b".pad_end(1025)) == "error: a line may have at most 1024 bytes"
     expect say("ann", "\n \r\nask b b\r") == first
+  })
+}
+
+test "a student defends claims with earlier answers" with scenarios {
+  with_server(() => {
+    _ = say("ann", "ask a a\nask d a\nask f a")
+    expect say("ann", "identity f by 3")
+      == "error: first type claim by itself, which ends your questions"
+    expect say("ann", "claim").starts_with("ok: in claim mode")
+    expect say("ann", "ask b b") == "error: the questions are over"
+    expect say("ann", "identity f by 4") == "error: there is no answer 4 to cite"
+    expect say("ann", "identity f by 3") == "proved: f is the identity (1 credit)"
+    expect say("ann", "order d 3 by 1 2 3") == "proved: d has order 3 (1 credit)"
+    expect say("ann", "subgroup f a d by 1 2 3") == `proved: {a, d, f} is a subgroup (1 credit)`
+    expect say("ann", "identity f by 3") == "proved: f is the identity (already credited)"
+  })
+}
+
+test "a lucky guess is told what its proof lacks" with scenarios {
+  with_server(() => {
+    _ = say("ann", "ask f a\nclaim")
+    expect say("ann", "identity f")
+      == "unproved: f is the identity, but your citations don't show which element is the identity (rule 1)"
+    expect say("ann", "order b 2 by 1")
+      == "unproved: b has order 2, but your citations don't show what b^2 is (rule 5)"
+    expect say("ann", "subgroup b f by 1")
+      == `unproved: {b, f} is a subgroup, but your citations don't show what b*b is (rule 6)`
+  })
+}
+
+test "a false claim gets a counterexample" with scenarios {
+  with_server(() => {
+    _ = say("ann", "claim")
+    expect say("ann", "identity a") == """
+        a*a = d, so a isn't the identity.
+      false: it isn't true that a is the identity
+      """
+    expect say("ann", "order a 6") == """
+        a*a = d, d*a = f, so a^3 = f.
+        f*f = f, so f is the identity.
+      false: it isn't true that a has order 6
+      """
+    expect say("ann", "order b 1") == """
+        b^1 = b.
+        b*b = f, so b isn't the identity.
+      false: it isn't true that b has order 1
+      """
+    expect say("ann", "subgroup f b c") == """
+        b*c = a, and a isn't in the set.
+      false: it isn't true that \{b, c, f} is a subgroup
+      """
+  })
+}
+
+test "the checking rules are published" with scenarios {
+  with_server(() => {
+    reply = say("ann", "rules")
+    for number in 1..=6 { expect reply.contains("\n  {number}. ") }
+
+    expect reply.ends_with(" don't count.\nok: those are the rules")
   })
 }
 

@@ -1,16 +1,30 @@
 // The words that the server sends. A reply ends with its only unindented line, which begins with a
 // status word and a colon, so that a program can follow the conversation too.
 import ./commands { SyntaxError }
-import ./exam { Answer, Exam, Refusal }
-import ./group { Product }
+import ./counterexample { Counterexample }
+import ./evidence { Gap }
+import ./exam { Answer, Exam, Refusal, Verdict }
+import ./group { Element, Product }
 import ./names { name }
+import ./statement { Statement }
 
 pub const help = """
-    ask X Y    ask for the product X*Y
-    help       list the commands
-    quit       leave
+    ask X Y                      ask for the product X*Y
+    claim                        stop asking, and enter claim mode
+    identity X by 1 2 ...        claim that X is the identity, citing answers
+    order X N by 1 2 ...         claim that X has order N
+    subgroup X Y ... by 1 2 ...  claim that these elements form a subgroup
+    rules                        show how evidence is checked
+    help                         list the commands
+    quit                         leave
   ok: those are the commands
   """
+
+pub const claim_mode = "ok: in claim mode, name an identity, an order or a subgroup"
+
+const published_rules: Str = embed "rules.txt"
+
+pub fn rules() -> Text { reply(published_rules.lines(), "ok: those are the rules") }
 
 pub fn greeting(sitting: Exam) -> Text {
   elements = List.filled_by(sitting.group_size(), element => name(element)).join(" ")
@@ -24,14 +38,66 @@ pub fn greeting(sitting: Exam) -> Text {
 
 pub fn answer(given: Answer, questions_left: Int) -> Text {
   left = questions_left.with_noun("question", "questions")
-  "answer: [{given.number}] {equation(given.product)} ({left} left)"
+  notice = if questions_left == 0 { ", so claim mode begins" } else { "" }
+  "answer: [{given.number}] {equation(given.product)} ({left} left{notice})"
+}
+
+pub fn verdict(claimed: Statement, given: Verdict) -> Text {
+  sentence = describe(claimed)
+  match given {
+    :proved => "proved: {sentence} (1 credit)"
+    :proved_again => "proved: {sentence} (already credited)"
+    :unproved(gap) => "unproved: {sentence}, but your citations don't show {describe_gap(gap)}"
+    :refuted(found) => reply(explain(found), "false: it isn't true that {sentence}")
+  }
+}
+
+fn describe(claimed: Statement) -> Text {
+  match claimed {
+    :identity(element) => "{name(element)} is the identity"
+    :order(element, order) => "{name(element)} has order {order}"
+    :subgroup(members) => "\{{members.keys().sorted().map(name).join(", ")}} is a subgroup"
+  }
+}
+
+fn describe_gap(gap: Gap) -> Text {
+  match gap {
+    :identity_not_shown => "which element is the identity (rule 1)"
+    :power_not_shown(element, exponent) => "what {name(element)}^{exponent} is (rule 5)"
+    :product_not_shown(left, right) => "what {name(left)}*{name(right)} is (rule 6)"
+    :contradicted => panic("true answers contradicted a true statement")
+  }
+}
+
+fn explain(found: Counterexample) -> List<Text> {
+  match found {
+    :not_identity(square) => [identity_test(square)]
+    :wrong_order(powers, square) => [derive_power(powers), identity_test(square)]
+    :not_closed(escape) => ["{equation(escape)}, and {name(escape.value)} isn't in the set."]
+  }
+}
+
+fn identity_test(square: Product) -> Text {
+  verb = if square.value == square.left { "is" } else { "isn't" }
+  "{equation(square)}, so {name(square.left)} {verb} the identity."
+}
+
+// Lists the products that lead from x to the last of its powers.
+fn derive_power(powers: [Element]) -> Text {
+  base = powers[0]
+  conclusion = "{name(base)}^{powers.size} = {name(powers[powers.size - 1])}."
+  steps = List.filled_by(powers.size - 1, i => {
+    equation(Product { left: powers[i], right: base, value: powers[i + 1] })
+  })
+
+  if steps.is_empty() { conclusion } else { "{steps.join(", ")}, so {conclusion}" }
 }
 
 pub fn refusal(reason: Refusal) -> Text {
   match reason {
     :no_such_element(element) => "error: this group has no element {name(element)}"
     :questions_are_over => "error: the questions are over"
-    :still_asking => "error: first type claim, which ends your questions"
+    :still_asking => "error: first type claim by itself, which ends your questions"
     :no_such_answer(number) => "error: there is no answer {number} to cite"
   }
 }
@@ -40,10 +106,16 @@ pub fn syntax_error(error: SyntaxError) -> Text {
   match error {
     :unknown_command => "error: unknown command, try help"
     :not_a_name => "error: name each element by one of the letters in the greeting"
+    :not_an_order => "error: an order is a whole number from 1 to {Int.max_value()}"
+    :not_a_citation => "error: cite each answer by its number"
     :usage(form) => "error: write it as {form}"
   }
 }
 
 fn equation(product: Product) -> Text {
   "{name(product.left)}*{name(product.right)} = {name(product.value)}"
+}
+
+fn reply<Line: Shown>(details: [Line], status: Str) -> Text {
+  details.map(line => "  {line}\n").join("") + status
 }

@@ -58,6 +58,13 @@ fn run_command(edit sitting: Exam, command: commands.Command) -> Next {
       answer = sitting.ask(left, right)
       :reply(replies.answer(answer, sitting.questions_left()))
     }
+    :enter_claim_mode => {
+      sitting.enter_claim_mode()
+      :reply(replies.claim_mode)
+    }
+    :defend(claimed, citations) =>
+      :reply(replies.verdict(claimed, sitting.defend(claimed, citations)))
+    :rules => :reply(replies.rules())
     :help => :reply(replies.help)
     :quit => :quit
   }

@@ -1,0 +1,15 @@
+A product is known if you cite it, or if rules 1 to 3 lead to it.
+1. Cancellation. If x*y = y or y*x = y is known, x is shown to be the
+   identity, e. Then e*z = z and z*e = z are known for every z.
+2. Inverses. If e is shown and x*y = e is known, so is y*x = e.
+3. Associativity. If x*y and y*z are known, then knowing either of
+   (x*y)*z and x*(y*z) gives the other.
+A claim is proved only by one of rules 4 to 6.
+4. identity x: rule 1 shows that x is e.
+5. order x n: e is shown, x^n is known to be e, and for each smaller
+   divisor d of n, x^d is known and isn't e. The power x^1 is x, and
+   x^(i+j) is known if x^i, x^j and their product are, for i, j >= 1.
+6. subgroup x y ...: every product of two members, squares included, is
+   known and is a member. In a finite group, that is enough.
+Nothing is deduced from the number of elements, so Lagrange's theorem and
+arguments by elimination don't count.
