@@ -9,7 +9,7 @@ pub type Command =
   | defend(claimed: Statement, citations: List<Int>)
   | rules
   | help
-  | quit
+  | finish
 
 pub type SyntaxError =
   | unknown_command
@@ -29,7 +29,7 @@ pub fn parse(line: [u8]) -> Command fails SyntaxError {
     ["claim", ..] => parse_defense(words[1..])
     ["rules"] => :rules
     ["help"] => :help
-    ["quit"] => :quit
+    ["reveal"] | ["quit"] => :finish
     else => parse_defense(words)
   }
 }

@@ -3,6 +3,7 @@ import ./counterexample { Counterexample }
 import ./deduction
 import ./evidence { Gap }
 import ./group { Element, Group, Product }
+import ./report { Report }
 import ./statement { Statement }
 
 // An exam is unique, so that nobody can get extra answers out of a copy.
@@ -119,4 +120,14 @@ fn Exam.look_up(self, citations: [Int]) -> List<Product> fails Refusal {
   }
 
   citations.map(number => @answers[number - 1])
+}
+
+// This is the only way to get the table out of an exam. It uses the exam up, so nothing can be
+// claimed afterward.
+pub fn Exam.finish(take self) -> Report {
+  claim result.revealed == old @hidden and result.answers == old @answers
+  claim result.revealed.agrees_with(result.answers)
+  claim result.credited == old @credited
+
+  Report { revealed: @hidden, answers: @answers, credited: @credited }
 }

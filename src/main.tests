@@ -1,4 +1,5 @@
 // These tests run the real main on a simulated network and clock.
+import tasks
 import server/scenarios { checkpoint, send_sigterm, wait, write_bytes }
 
 // This seed hides D3, in which f is the identity, a and d are turns, and b, c and g are flips.
@@ -117,11 +118,39 @@ test "the checking rules are published" with scenarios {
   })
 }
 
-test "quit closes the connection" with scenarios {
+test "the exam ends with the whole table, and no claim is heard after it" with scenarios {
+  ending = each("reveal", "quit")
   with_server(() => {
-    reply = write_bytes("ann", "help\nquit\nask a a\n", 1s)
-    expect reply.bytes().ends_with("\nok: those are the commands\nbye: come again\n")
+    _ = say("ann", "ask f a\nask b b\nclaim\norder b 2 by 1 2\nidentity f")
+    reply = write_bytes("ann", "{ending}\nidentity f by 1\n", 1s)
     expect reply.is_closed()
+    expect reply.bytes().utf8_lossy().trim_end() == """
+        It was the dihedral group D3, the symmetries of a regular 3-gon.
+        Row x, column y holds x*y.
+        * | a b c d f g
+        --+------------
+        a | d g b f a c
+        b | c f a g b d
+        c | g d f b c a
+        d | f c g a d b
+        f | a b c d f g
+        g | b a d c g f
+        You proved that b has order 2.
+        Your answers could have proved 4 more claims, such as: \{b, f} is a subgroup.
+      bye: you earned 1 credit
+      """
+  })
+}
+
+test "students who sit at once can cite only their own answers" with scenarios {
+  with_server(() => {
+    questions = ["ask f a", "ask a a", "help"]
+    verdicts = simulate(only: [], () => tasks.map_index(3, i => {
+      _ = say("student-{i}", "{questions[i]}\nclaim")
+      copy say("student-{i}", "identity f by 1").cut(':').0
+    }))
+
+    expect verdicts == ["proved", "unproved", "error"]
   })
 }
 

@@ -4,8 +4,9 @@ import ./commands { SyntaxError }
 import ./counterexample { Counterexample }
 import ./evidence { Gap }
 import ./exam { Answer, Exam, Refusal, Verdict }
-import ./group { Element, Product }
+import ./group { Element, Group, Product }
 import ./names { name }
+import ./report { Report }
 import ./statement { Statement }
 
 pub const help = """
@@ -16,7 +17,7 @@ pub const help = """
     subgroup X Y ... by 1 2 ...  claim that these elements form a subgroup
     rules                        show how evidence is checked
     help                         list the commands
-    quit                         leave
+    reveal, or quit              see the whole table, and end the exam
   ok: those are the commands
   """
 
@@ -27,7 +28,7 @@ const published_rules: Str = embed "rules.txt"
 pub fn rules() -> Text { reply(published_rules.lines(), "ok: those are the rules") }
 
 pub fn greeting(sitting: Exam) -> Text {
-  elements = List.filled_by(sitting.group_size(), element => name(element)).join(" ")
+  elements = row(sitting.group_size(), element => element)
   """
       Mystery Group Examiner
       I have hidden a group of {sitting.group_size()} elements behind shuffled names.
@@ -91,6 +92,34 @@ fn derive_power(powers: [Element]) -> Text {
   })
 
   if steps.is_empty() { conclusion } else { "{steps.join(", ")}, so {conclusion}" }
+}
+
+pub fn farewell(results: Report, title: Str) -> Text {
+  var lines: List<Text> = ["It was {title}.", "Row x, column y holds x*y."]
+  lines += multiplication_table(results.revealed)
+  for claimed in results.credited { lines.push("You proved that {describe(claimed)}.") }
+
+  missed = results.missed()
+  if missed.last() is some(example) {
+    count = missed.size.with_noun("more claim", "more claims")
+    lines.push("Your answers could have proved {count}, such as: {describe(example)}.")
+  }
+
+  reply(lines, "bye: you earned {results.credited.size.with_noun("credit", "credits")}")
+}
+
+fn multiplication_table(revealed: Group) -> List<Text> {
+  size = revealed.size
+  var lines: List<Text> = ["* | {row(size, y => y)}", "--+{"--".repeat(size)}"]
+  for x in 0..size {
+    lines.push("{name(x)} | {row(size, y => revealed.times(x, y))}")
+  }
+
+  lines
+}
+
+fn row(size: group.GroupSize, entry: fn(Element) -> Element) -> Text {
+  List.filled_by(size, column => name(entry(column))).join(" ")
 }
 
 pub fn refusal(reason: Refusal) -> Text {

@@ -17,7 +17,7 @@ pub const options: listener.Options = listener.Options {
 }
 
 // What the connection does after a line.
-type Next = reply(Text) | quit
+type Next = reply(Text) | finish
 
 pub fn handle_connection(edit connection: listener.Connection, hidden: NamedGroup) {
   var sitting = Exam(hidden.group)
@@ -33,7 +33,7 @@ pub fn handle_connection(edit connection: listener.Connection, hidden: NamedGrou
 
     match next {
       :reply(text) => connection.send("{text}\n")
-      :quit => return connection.send("bye: come again\n")
+      :finish => return connection.send("{replies.farewell(sitting.finish(), hidden.title)}\n")
     }
   }
 }
@@ -66,7 +66,7 @@ fn run_command(edit sitting: Exam, command: commands.Command) -> Next {
       :reply(replies.verdict(claimed, sitting.defend(claimed, citations)))
     :rules => :reply(replies.rules())
     :help => :reply(replies.help)
-    :quit => :quit
+    :finish => :finish
   }
 }
 

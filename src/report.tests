@@ -1,0 +1,18 @@
+fn sixes() -> Group { Group.of(6, (x, y) => (x + y) % 6) else panic("not a group") }
+
+fn subgroup(members: [Element]) -> Statement { :subgroup(Set.of(members)) }
+
+test "nothing is missed without answers" {
+  expect Report { revealed: sixes(), answers: [], credited: [] }.missed().is_empty()
+}
+
+test "what was credited isn't missed" {
+  answers = [sixes().product(0, 0), sixes().product(3, 3)]
+  report = Report { revealed: sixes(), answers, credited: [:identity(0), subgroup([3, 0])] }
+  expect report.missed() == [:order(0, 1), :order(3, 2), subgroup([0])]
+}
+
+test "a generator's powers prove the identity, six orders and four subgroups" {
+  answers = List.filled_by(6, x => sixes().product(x, 1))
+  expect Report { revealed: sixes(), answers, credited: [] }.missed().size == 11
+}
