@@ -1,3 +1,5 @@
+import random
+import ./collection
 import ./group { Product }
 
 fn gap(claimed: Statement, equations: [(Element, Element, Element)]) -> Gap? {
@@ -41,4 +43,32 @@ test "two flips make a subgroup of four only once they're shown to commute" {
   klein = subgroup([0, 1, 2, 3])
   expect gap(klein, [(0, 0, 0), (1, 1, 0), (2, 2, 0), (1, 2, 3)]) == :product_not_shown(2, 1)
   expect gap(klein, [(0, 0, 0), (1, 1, 0), (2, 2, 0), (1, 2, 3), (2, 1, 3)]) is none
+}
+
+// Rule 5, as it's worded.
+fn passes_rule_five(known: Knowledge, x: Element, n: Int) -> Bool {
+  e = known.identity else return false
+  var powers = Map.of_pairs([(1, x)])
+  for _ in 0..n {
+    before = copy powers
+    for i, left in before {
+      for j, right in before {
+        if i + j <= n and known.times(left, right) is some(value) { powers[i + j] = value }
+      }
+    }
+  }
+
+  powers.get(n) == e and every d in 1..n { n % d != 0 or (powers.has(d) and powers.get(d) != e) }
+}
+
+test "exactly the orders that rule 5 allows are accepted" (seed: u64) {
+  world = collection.draw(seed).group
+  var rng = random.stream(seed, 1)
+  cited = List.filled_by(14, _ => world.product(rng.below(world.size), rng.below(world.size)))
+  known = deduction.deduce(world.size, cited)
+  for x in 0..world.size {
+    for n in 1..=14 {
+      expect (find_gap(known, :order(x, n)) is none) == passes_rule_five(known, x, n)
+    }
+  }
 }

@@ -1,4 +1,5 @@
 // These tests run the real main on a simulated network and clock.
+import random
 import tasks
 import server/scenarios { checkpoint, send_sigterm, wait, write_bytes }
 
@@ -173,5 +174,94 @@ test "a shutdown doesn't wait for a student who is thinking" with scenarios {
     elapsed_ms = checkpoint().at - since.at
     expect elapsed_ms < 1000
     expect receive("ann") == "bye: the server is shutting down\n"
+  })
+}
+
+// The revealed table as a student reads it. It shares no code with the server.
+type Revealed { rows: List<List<Text>> }
+
+fn Revealed.parse(farewell: Str) -> Revealed {
+  lines = farewell.lines().filter(line => line.contains(" | "))
+  Revealed { rows: lines.map(line => line.replace("|", "").words().map(word => "{word}")) }
+}
+
+fn Revealed.times(self, x: Str, y: Str) -> Text {
+  row = @rows.first_where(row => row[0] == x) else panic("no such row")
+  row[@rows[0].find_where(heading => heading == y) else panic("no such column")]
+}
+
+fn Revealed.order(self, x: Str) -> Int {
+  var power = @times(x, x), order = 1
+  while power != x {
+    power = @times(power, x)
+    order += 1
+  }
+
+  order
+}
+
+fn Revealed.makes_true(self, statement: Str) -> Bool {
+  words = statement.words().list()
+  match words {
+    ["identity", e] => @rows[0][1..].all(x => @times(e, x) == x)
+    ["order", x, n] => n.to_int() == @order(x)
+    else => words[1..].all(x => words[1..].all(y => words.has(@times(x, y))))
+  }
+}
+
+// Whether the reply shows at least one product, and all that it shows are in the table.
+fn Revealed.bears_out(self, reply: Str) -> Bool {
+  stars = List.filled_by(reply.size, at => at).filter(at => reply[at] == '*')
+  not stars.is_empty()
+    and stars.all(at => @times(reply[at - 1..at], reply[at + 1..at + 2]) == reply[at + 5..at + 6])
+}
+
+test "a whole exam stands up to the table that's revealed" (seed: u64) with scenarios {
+  scenarios.run(main, settings: ["--listen", "127.0.0.1:8090", "--seed", "{seed}"], () => {
+    var rng = random.stream(seed, 1)
+    greeting = receive("ann")
+    elements = (greeting.cut_text(" about ").1 else panic("no elements")).words().list()
+
+    // Ann follows the powers of one element.
+    base = elements[rng.below(elements.size)]
+    var powers: List<Text> = [base], answers = List<Text>()
+    loop {
+      answer = say("ann", "ask {powers[answers.size]} {base}")
+      answers.push(answer)
+      value = answer.words().list()[4]
+      if value == base { break }
+      powers.push(value)
+    }
+
+    _ = say("ann", "claim")
+    citations = List.filled_by(answers.size, i => "{i + 1}").join(" ")
+    earned: List<Text> = [
+      "identity {powers[powers.size - 1]}",
+      "order {base} {powers.size}",
+      "subgroup {powers.join(" ")}",
+    ]
+    for statement in earned {
+      expect say("ann", "{statement} by {citations}").ends_with("(1 credit)")
+    }
+
+    // Then she guesses, and cites nothing.
+    var guesses = List<Text>()
+    for x in elements {
+      guesses.push("identity {x}")
+      guesses.push("order {x} {rng.between(1, 13)}")
+      guesses.push("subgroup {rng.sample(elements, rng.between(1, elements.size)).join(" ")}")
+    }
+
+    verdicts = guesses.map(guess => say("ann", guess))
+    revealed = Revealed.parse(say("ann", "reveal"))
+    expect answers.all(answer => revealed.bears_out(answer))
+    expect earned.all(statement => revealed.makes_true(statement))
+    for i, verdict in verdicts {
+      if revealed.makes_true(guesses[i]) {
+        expect verdict.starts_with("unproved: ")
+      } else {
+        expect verdict.contains("\nfalse: ") and revealed.bears_out(verdict)
+      }
+    }
   })
 }
