@@ -18,10 +18,12 @@ pub type SyntaxError =
   | not_a_citation
   | usage(form: Text)
 
-// Case doesn't matter, and a star or a comma counts as a space, so `ASK a*b` is `ask a b`.
+// Punctuation counts as a space, so that a student may copy the notation of the replies.
+const separators = ascii_set(" \t\r*,\{}[]")
+
 pub fn parse(line: [u8]) -> Command fails SyntaxError {
-  text = line.utf8_lossy().lower_ascii().replace("*", " ").replace(",", " ")
-  words = text.words().list()
+  text = line.utf8_lossy().lower_ascii()
+  words = text.split_in(separators).filter(word => not word.is_empty())
   match words {
     ["ask", left, right] => :ask(parse_element(left), parse_element(right))
     ["ask", ..] => fail SyntaxError.usage("ask X Y")

@@ -13,6 +13,10 @@ test "each kind of statement is read with its citations" {
   expect parse("subgroup b a b by 1") == :defend(:subgroup(Set.of([Element(0), 1])), [1])
 }
 
+test "sets and citations may be written as the replies write them" {
+  expect parse(`subgroup {a, b} by [1], [2]`) == parse("subgroup a b by 1 2")
+}
+
 test "a statement may come with no citations" {
   expect parse(each("identity a", "identity a by")) == :defend(:identity(0), [])
 }
@@ -23,6 +27,7 @@ test "a malformed statement is refused" {
   expect parse(each("identity a by b", "identity a by 1 by 2")) fails :not_a_citation
 }
 
+expect parse("*") fails :unknown_command
 expect parse("hello") fails :unknown_command
 expect parse([0xff, 0]) fails :unknown_command
 
