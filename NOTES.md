@@ -12,3 +12,15 @@
 4. I get proof credit only if the products that I cite establish my claim under the published rules. A lucky guess earns nothing.
 5. My claim is called false only if it is false, and then I'm shown products from the table that refute it.
 6. No claim earns credit twice, and nothing earns credit once the table has been shown.
+
+## Other rules
+- A repeated question costs nothing and gets its earlier number, as long as any questions are left.
+- Each different claim that's proved earns one credit. A false or unproved claim costs nothing, and may be tried again.
+- Extra citations do no harm. Citing an answer that wasn't given is an error, and the claim isn't graded.
+- Earlier claims and the products in a counterexample can't be cited.
+- The trivial subgroup and the whole group count as subgroups, and need evidence like any other. A member that's listed twice counts once.
+- Elements are named by letters, leaving out e, i, l and o.
+- Case doesn't matter, `* , { } [ ]` count as spaces, and a claim may begin with the word `claim`.
+- A blank line gets no reply. A bad line, or one of more than 1,024 bytes, gets an error, and the exam goes on.
+- A student who is silent for 30 minutes is disconnected. That, a shutdown or a dropped connection ends the exam without the table.
+- When the server is full, a newcomer may take the place of a student who hasn't sent anything yet.
