@@ -47,7 +47,6 @@ fn against_identity(world: Group, element: Element) -> Counterexample? {
   proved require world.has(element)
   claim (result is none) == statement.is_identity(world, element)
 
-  proof theorems.only_the_identity_is_its_own_square(world, element)
   if element == world.identity { none } else { :not_identity(world.product(element, element)) }
 }
 
@@ -67,7 +66,6 @@ fn against_order(world: Group, element: Element, order: Order) -> Counterexample
     powers.push(last)
   }
 
-  proof theorems.only_the_identity_is_its_own_square(world, last)
   if powers.size == order and last == world.identity { return none }
   :wrong_order(powers, world.product(last, last))
 }

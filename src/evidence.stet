@@ -64,13 +64,7 @@ fn known_powers(known: Knowledge, element: Element, highest: Order) -> List<Elem
   }
 
   var powers: List<Element?> = [known.identity, element]
-  while powers.size <= highest {
-    invariant every world: Group {
-      if known.is_true_of(world) and world.has(element) { are_powers(powers, world, element) }
-    }
-
-    powers.push(next_power(known, powers))
-  }
+  while powers.size <= highest { powers.push(next_power(known, powers)) }
 
   powers
 }
@@ -132,7 +126,6 @@ proof fn known_closure_is_enough(known: Knowledge, members: Members) {
       is_subgroup(world, members)
     }
   } by {
-    prove every x in members, y in members { known.times(x, y) == world.times(x, y) }
     theorems.closed_sets_are_subgroups(world, members)
   }
 }

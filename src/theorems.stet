@@ -1,32 +1,16 @@
 // The facts of group theory that the grading relies on.
 import ./group { Element, Group }
-import ./statement { Members, has_order, is_closed, is_identity, is_subgroup, power }
+import ./statement { Members, has_order, is_closed, is_subgroup, power }
 
 // An element that leaves any one element unchanged is the identity.
-pub proof fn cancellation(world: Group, x: Element, y: Element) {
+proof fn cancellation(world: Group, x: Element, y: Element) {
   require world.has(x), world.has(y)
   claim if world.times(x, y) == y or world.times(y, x) == y { x == world.identity }
 }
 
-pub proof fn only_the_identity_is_its_own_square(world: Group, x: Element) {
-  require world.has(x)
-  claim is_identity(world, x) == (world.times(x, x) == x)
-  claim (x == world.identity) == (world.times(x, x) == x)
-
-  cancellation(world, x, x)
-}
-
-pub proof fn associativity(world: Group, x: Element, y: Element, z: Element) {
+proof fn associativity(world: Group, x: Element, y: Element, z: Element) {
   require world.has(x), world.has(y), world.has(z)
   claim world.times(world.times(x, y), z) == world.times(x, world.times(y, z))
-}
-
-pub proof fn inverses_commute(world: Group, x: Element, y: Element) {
-  require world.has(x), world.has(y)
-  claim if world.times(x, y) == world.identity { world.times(y, x) == world.identity }
-
-  associativity(world, x, y, x)
-  cancellation(world, world.times(y, x), x)
 }
 
 proof fn rows_have_no_repeats(world: Group, x: Element, y: Element, z: Element) {
@@ -36,9 +20,6 @@ proof fn rows_have_no_repeats(world: Group, x: Element, y: Element, z: Element) 
   // Multiply both sides by the inverse of x.
   prove every inverse in 0..world.size {
     if world.times(inverse, x) == world.identity { y == z }
-  } by {
-    associativity(world, inverse, x, y)
-    associativity(world, inverse, x, z)
   }
 }
 
@@ -63,6 +44,7 @@ pub proof fn closed_sets_are_subgroups(world: Group, members: Members) {
   require is_closed(world, members)
   claim is_subgroup(world, members)
 
+  // Some member leaves the first one unchanged, so it is the identity.
   first = members.keys()[0]
   reaches_every_member(world, members, first, first)
   prove every y in members {
@@ -72,6 +54,8 @@ pub proof fn closed_sets_are_subgroups(world: Group, members: Members) {
   }
 
   prove members.has(world.identity)
+
+  // Each member then reaches the identity, by way of its inverse.
   prove every x in members {
     any y in members { world.times(x, y) == world.identity }
   } by {
@@ -94,10 +78,7 @@ proof fn powers_repeat(world: Group, x: Element, period: Int, exponent: Int) {
   decreases exponent
   claim power(world, x, exponent) == power(world, x, exponent % period)
 
-  if exponent >= period {
-    powers_repeat(world, x, period, exponent - period)
-    exponents_add(world, x, exponent - period, period)
-  }
+  if exponent >= period { powers_repeat(world, x, period, exponent - period) }
 }
 
 // If x^n and an earlier power x^k are both the identity, then so is x^d for a proper divisor d of
