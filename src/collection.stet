@@ -1,5 +1,4 @@
 // Generates the groups that can be hidden, and draws one for an exam.
-import arrays
 import random
 import ./group { Element, Group, GroupSize }
 
@@ -88,7 +87,7 @@ fn turns_and_flips(n: Int, flip_squared: Int) -> Group {
 // The even permutations of four points, which a 3-cycle and a double swap generate.
 fn tetrahedral() -> NamedGroup {
   generators = [[1, 2, 0, 3], [1, 0, 3, 2]]
-  var found: List<[Int; 4]> = [[0, 1, 2, 3]], next = 0
+  var found: List<List<Int>> = [[0, 1, 2, 3]], next = 0
   while next < found.size {
     for generator in generators { found.push_unique(compose(found[next], generator)) }
     next += 1
@@ -102,6 +101,4 @@ fn tetrahedral() -> NamedGroup {
   }
 }
 
-fn compose(outer: [Int; 4], inner: [Int; 4]) -> [Int; 4] {
-  arrays.map(inner, point => outer[point])
-}
+fn compose(outer: [Int], inner: [Int]) -> List<Int> { inner.map(point => outer[point]) }
