@@ -36,7 +36,12 @@ pub type Verdict = proved | proved_again | unproved(Gap) | refuted(Counterexampl
 // A student gets one question for each element, and this many more.
 const spare_questions = 2
 
-pub fn Exam.new(hidden: Group) -> Exam { Exam { hidden } }
+pub fn Exam.new(hidden: Group) -> Exam {
+  claim result.hidden == hidden and result.credited.is_empty()
+  claim result.questions_left() == hidden.size + 2
+
+  Exam { hidden }
+}
 
 pub fn Exam.group_size(self) -> group.GroupSize { @hidden.size }
 
@@ -79,6 +84,7 @@ pub fn Exam.defend(edit self, claimed: Statement, citations: [Int]) -> Verdict f
       and claimed.is_about(@hidden)
       and citations.all(n => 1 <= n <= @answers.size))
   claim if fails { identical(self, old self) }
+  claim @answers == old @answers
   claim if succeeds {
     @credited == if result is :proved { old @credited + [claimed] } else { old @credited }
   }
