@@ -18,8 +18,20 @@ pub unique type Exam {
   claim @answers.size <= @hidden.size + spare_questions
   // There's no way back from claim mode, whose verdicts give away more of the table.
   claim every method { @questions_left() <= old @questions_left() }
+  claim every method { (old @answers).is_prefix_of(@answers) }
+  claim every method { (old @credited).is_prefix_of(@credited) }
+  claim @credited.is_empty() or @is_in_claim_mode()
   claim every claimed in @credited { claimed.holds_in(@hidden) }
+  // Whichever method gives a credit, it's never for a guess.
+  claim every claimed in @credited { is_forced(claimed, @hidden.size, @answers) }
   claim every i in 0..@credited.size, j in 0..i { @credited[i] != @credited[j] }
+
+// Whether the statement is true in every group of this size that has these products.
+spec fn is_forced(claimed: Statement, size: Int, products: [Product]) -> Bool {
+  every world: Group {
+    if world.size == size and world.agrees_with(products) { claimed.holds_in(world) }
+  }
+}
 
 // Why a request was turned down. A refusal leaves the exam as it was.
 pub type Refusal =
@@ -37,7 +49,7 @@ pub type Verdict = proved | proved_again | unproved(Gap) | refuted(Counterexampl
 const spare_questions = 2
 
 pub fn Exam.new(hidden: Group) -> Exam {
-  claim result.hidden == hidden and result.credited.is_empty()
+  claim result.hidden == hidden and result.answers.is_empty() and result.credited.is_empty()
   claim result.questions_left() == hidden.size + 2
 
   Exam { hidden }
@@ -61,8 +73,16 @@ pub fn Exam.ask(edit self, left: Element, right: Element) -> Answer fails Refusa
 
   claim if succeeds { @hidden.confirms(result.product) }
   claim if succeeds { @answers.get(result.number - 1) == result.product }
-  claim (old @answers).is_prefix_of(@answers)
-  claim @questions_left() >= old @questions_left() - 1
+  claim @credited == old @credited
+
+  // A new question costs exactly one, and is the only product that's added.
+  claim if succeeds {
+    if (old @answers).has(result.product) {
+      identical(self, old self)
+    } else {
+      @answers == old @answers + [result.product] and @questions_left() == old @questions_left() - 1
+    }
+  }
 
   if @is_in_claim_mode() { fail Refusal.questions_are_over }
   if not @hidden.has(left) { fail Refusal.no_such_element(left) }
@@ -75,7 +95,12 @@ pub fn Exam.ask(edit self, left: Element, right: Element) -> Answer fails Refusa
 }
 
 // Gives up any questions that are left.
-pub fn Exam.enter_claim_mode(edit self) { @has_stopped_asking = true }
+pub fn Exam.enter_claim_mode(edit self) {
+  claim @is_in_claim_mode()
+  claim @answers == old @answers and @credited == old @credited
+
+  @has_stopped_asking = true
+}
 
 // Grades a statement, which the student defends with the numbers of earlier answers.
 pub fn Exam.defend(edit self, claimed: Statement, citations: [Int]) -> Verdict fails Refusal {
@@ -88,6 +113,8 @@ pub fn Exam.defend(edit self, claimed: Statement, citations: [Int]) -> Verdict f
   claim if succeeds {
     @credited == if result is :proved { old @credited + [claimed] } else { old @credited }
   }
+
+  claim if succeeds and result is :proved_again { (old @credited).has(claimed) }
 
   // Exactly the false statements are rejected, and each with a counterexample.
   claim if succeeds { (result is :refuted(_)) == not claimed.holds_in(@hidden) }
