@@ -3,12 +3,14 @@ import ./group { Element, Group, Product }
 import ./statement { Members, Order, Statement, has_order, is_subgroup, power }
 import ./theorems
 
+pub type Powers = List<Element> where not it.is_empty()
+
 pub type Counterexample =
   // The element isn't its own square, as the identity would be.
   | not_identity(square: Product)
   // The powers x, x^2, ... reach the identity too soon, or haven't at the claimed order. The square
   // of the last one shows the student whether it's the identity.
-  | wrong_order(powers: List<Element>, square: Product)
+  | wrong_order(powers: Powers, square: Product)
   // Two members have a product outside the set.
   | not_closed(escape: Product)
 
@@ -18,7 +20,7 @@ pub spec fn Counterexample.refutes(self, claimed: Statement, world: Group) -> Bo
     (:not_identity(square), :identity(element)) =>
       square == world.product(element, element) and square.value != element
     (:wrong_order(powers, square), :order(element, order)) => {
-      last = powers.last() else return false
+      last = powers[powers.size - 1]
       (every index, value in powers { value == power(world, element, index + 1) })
         and square == world.product(last, last)
         and if square.value == last { powers.size < order } else { powers.size == order }

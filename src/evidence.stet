@@ -22,6 +22,11 @@ pub spec fn establishes(known: Knowledge, claimed: Statement) -> Bool {
 // Returns none if the proof is complete.
 pub fn find_gap(known: Knowledge, claimed: Statement) -> Gap? {
   claim if result is none { establishes(known, claimed) }
+  claim every world: Group {
+    if result is some(:contradicted) and known.is_true_of(world) and claimed.is_about(world) {
+      not claimed.holds_in(world)
+    }
+  }
 
   match claimed {
     :identity(element) => identity_gap(known, element)
@@ -42,6 +47,14 @@ fn order_gap(known: Knowledge, element: Element, order: Order) -> Gap? {
     }
   } by {
     theorems.only_divisors_need_checking(world, element, order)
+  }
+
+  claim every world: Group {
+    if known.is_true_of(world) and world.has(element) and has_order(world, element, order) {
+      result != :contradicted
+    }
+  } by {
+    theorems.order_is_at_most_size(world, element, order)
   }
 
   if order > known.size { return :contradicted }
@@ -103,6 +116,10 @@ fn subgroup_gap(known: Knowledge, members: Members) -> Gap? {
   claim (result is none) == is_known_closed(known, members)
   claim if result is none { establishes(known, :subgroup(members)) } by {
     known_closure_is_enough(known, members)
+  }
+
+  claim if result is some(:contradicted) {
+    any x in members, y in members { known.times(x, y) is some(value) and not members.has(value) }
   }
 
   for x in members {

@@ -120,6 +120,9 @@ pub fn Exam.defend(edit self, claimed: Statement, citations: [Int]) -> Verdict f
   claim if succeeds { (result is :refuted(_)) == not claimed.holds_in(@hidden) }
   claim if succeeds and result is :refuted(found) { found.refutes(claimed, @hidden) }
 
+  // True answers may fall short of a true statement, but they never contradict it.
+  claim if succeeds { result is not :unproved(:contradicted) }
+
   // A proof would have been right whichever group had given the cited answers.
   claim if succeeds and result is :proved | :proved_again {
     every world: Group {

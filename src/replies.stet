@@ -1,7 +1,7 @@
 // The words that the server sends. A reply ends with its only unindented line, which begins with a
 // status word and a colon, so that a program can follow the conversation too.
 import ./commands { SyntaxError }
-import ./counterexample { Counterexample }
+import ./counterexample { Counterexample, Powers }
 import ./evidence { Gap }
 import ./exam { Answer, Exam, Refusal, Verdict }
 import ./group { Element, Group, Product }
@@ -44,6 +44,9 @@ pub fn answer(given: Answer, questions_left: Int) -> Text {
 }
 
 pub fn verdict(claimed: Statement, given: Verdict) -> Text {
+  proved require given is not :unproved(:contradicted)
+  claim never panics
+
   sentence = describe(claimed)
   match given {
     :proved => "proved: {sentence} (1 credit)"
@@ -62,6 +65,8 @@ fn describe(claimed: Statement) -> Text {
 }
 
 fn describe_gap(gap: Gap) -> Text {
+  proved require gap is not :contradicted
+
   match gap {
     :identity_not_shown => "which element is the identity (rule 1)"
     :power_not_shown(element, exponent) => "what {name(element)}^{exponent} is (rule 5)"
@@ -84,7 +89,7 @@ fn identity_test(square: Product) -> Text {
 }
 
 // Lists the products that lead from x to the last of its powers.
-fn derive_power(powers: [Element]) -> Text {
+fn derive_power(powers: Powers) -> Text {
   base = powers[0]
   conclusion = "{name(base)}^{powers.size} = {name(powers[powers.size - 1])}."
   steps = List.filled_by(powers.size - 1, i => {

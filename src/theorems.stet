@@ -104,3 +104,16 @@ pub proof fn only_divisors_need_checking(world: Group, x: Element, n: Int) {
     returns_at_a_divisor(world, x, n, k)
   }
 }
+
+// The powers below an element's order are all different, so the group has at least that many.
+pub proof fn order_is_at_most_size(world: Group, x: Element, n: Int) {
+  require world.has(x), n >= 1, has_order(world, x, n)
+  claim n <= world.size
+
+  prove every j in 0..n, i in 0..j { power(world, x, i) != power(world, x, j) } by {
+    exponents_add(world, x, i, j - i)
+    cancellation(world, power(world, x, j - i), power(world, x, i))
+  }
+
+  pigeonhole_in_range(range_list(0, n), i => power(world, x, i), 0, world.size)
+}
