@@ -1,6 +1,10 @@
 // Works out the products that follow from cited ones, by checking rules 1 to 3. It never sees the
 // hidden group, so its claims are about every group that the cited products could have come from.
+part proofs/deduction
+
 import ./group { Element, Group, GroupSize, Product, max_size }
+import ./rules
+import ./theorems
 
 // A multiplication table that's partly filled in.
 pub type Knowledge {
@@ -19,16 +23,46 @@ pub spec fn Knowledge.is_true_of(self, world: Group) -> Bool {
     }
 }
 
+// Whether the other knowledge has all that this has.
+pub spec fn Knowledge.is_part_of(self, other: Knowledge) -> Bool {
+  other.size == @size
+    and (@identity is none or @identity == other.identity)
+    and every x in 0..max_size, y in 0..max_size {
+      @times(x, y) is none or @times(x, y) == other.times(x, y)
+    }
+}
+
 pub fn deduce(size: GroupSize, cited: [Product]) -> Knowledge {
+  claim result.size == size
   claim every world: Group {
     if world.size == size and world.agrees_with(cited) { result.is_true_of(world) }
   }
 
+  // It finds all that the rules lead to.
+  claim every world: Group {
+    if world.size == size and world.agrees_with(cited) { rules.is_complete(result, cited) }
+  } by {
+    stuck_knowledge_is_closed(result, world)
+  }
+
+  // And it finds nothing more, even if that would be true.
+  claim every other: Knowledge {
+    if other.size == size and rules.is_complete(other, cited) { result.is_part_of(other) }
+  }
+
   var known = Knowledge { size }
-  for product in cited { known.learn(product) }
+  for at, product in cited {
+    invariant known.is_on_track(cited, at)
+
+    known.learn(product)
+  }
 
   // Each pass fills an empty cell, so this ends.
-  while known.next_product() is some(product) { known.learn(product) }
+  while known.next_product() is some(product) {
+    invariant known.is_on_track(cited, cited.size)
+
+    known.learn(product)
+  }
 
   known
 }
@@ -36,6 +70,14 @@ pub fn deduce(size: GroupSize, cited: [Product]) -> Knowledge {
 fn Knowledge.learn(edit self, product: Product) {
   claim every world: Group {
     if (old self).is_true_of(world) and world.confirms(product) { @is_true_of(world) }
+  }
+
+  claim every other: Knowledge {
+    if (old self).is_part_of(other)
+        and rules.obeys_cancellation(other)
+        and rules.has_product(other, product) {
+      @is_part_of(other)
+    }
   }
 
   @cells[product.left][product.right] = product.value
@@ -48,6 +90,14 @@ fn Knowledge.next_product(self) -> Product? {
   claim every world: Group {
     if @is_true_of(world) and result is some(product) { world.confirms(product) }
   }
+
+  claim every other: Knowledge {
+    if @is_part_of(other) and rules.is_closed(other) and result is some(product) {
+      rules.has_product(other, product)
+    }
+  }
+
+  claim if result is none { @is_stuck() }
 
   for left in 0..@size {
     for right in 0..@size {
@@ -80,6 +130,14 @@ fn Knowledge.by_associativity(self, left: Element, right: Element) -> Element? {
   claim every world: Group {
     if @is_true_of(world) and result is some(value) { value == world.times(left, right) }
   }
+
+  claim every other: Knowledge {
+    if @is_part_of(other) and rules.obeys_associativity(other) and result is some(value) {
+      other.times(left, right) == value
+    }
+  }
+
+  claim if result is none { not @can_move_brackets(left, right) }
 
   for u in 0..@size {
     for v in 0..@size {

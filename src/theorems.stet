@@ -3,12 +3,12 @@ import ./group { Element, Group }
 import ./statement { Members, has_order, is_closed, is_subgroup, power }
 
 // An element that leaves any one element unchanged is the identity.
-proof fn cancellation(world: Group, x: Element, y: Element) {
+pub proof fn cancellation(world: Group, x: Element, y: Element) {
   require world.has(x), world.has(y)
   claim if world.times(x, y) == y or world.times(y, x) == y { x == world.identity }
 }
 
-proof fn associativity(world: Group, x: Element, y: Element, z: Element) {
+pub proof fn associativity(world: Group, x: Element, y: Element, z: Element) {
   require world.has(x), world.has(y), world.has(z)
   claim world.times(world.times(x, y), z) == world.times(x, world.times(y, z))
 }
