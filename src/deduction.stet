@@ -33,6 +33,8 @@ pub spec fn Knowledge.is_part_of(self, other: Knowledge) -> Bool {
 }
 
 pub fn deduce(size: GroupSize, cited: [Product]) -> Knowledge {
+  claim terminates
+  claim never panics
   claim result.size == size
   claim every world: Group {
     if world.size == size and world.agrees_with(cited) { result.is_true_of(world) }
@@ -57,8 +59,8 @@ pub fn deduce(size: GroupSize, cited: [Product]) -> Knowledge {
     known.learn(product)
   }
 
-  // Each pass fills an empty cell, so this ends.
   while known.next_product() is some(product) {
+    decreases known.empty_cells()
     invariant known.is_on_track(cited, cited.size)
 
     known.learn(product)
@@ -80,6 +82,10 @@ fn Knowledge.learn(edit self, product: Product) {
     }
   }
 
+  claim if (old self).times(product.left, product.right) is none {
+    @empty_cells() < old @empty_cells()
+  }
+
   @cells[product.left][product.right] = product.value
   if product.value == product.right { @identity = product.left }
   if product.value == product.left { @identity = product.right }
@@ -97,6 +103,7 @@ fn Knowledge.next_product(self) -> Product? {
     }
   }
 
+  claim if result is some(product) { @times(product.left, product.right) is none }
   claim if result is none { @is_stuck() }
 
   for left in 0..@size {

@@ -1,7 +1,10 @@
 // Decides whether cited products establish a statement, by checking rules 4 to 6. It never sees the
 // hidden group, so a lucky guess can't pass.
+part proofs/evidence
+
 import ./deduction { Knowledge }
-import ./group { Element, Group }
+import ./group { Element, Group, Product }
+import ./rules
 import ./statement { Members, Order, Statement, has_order, is_subgroup, power }
 import ./theorems
 
@@ -22,6 +25,13 @@ pub spec fn establishes(known: Knowledge, claimed: Statement) -> Bool {
 // Returns none if the proof is complete.
 pub fn find_gap(known: Knowledge, claimed: Statement) -> Gap? {
   claim if result is none { establishes(known, claimed) }
+  claim if result is none { rules.proves(known, claimed) }
+  claim every world: Group {
+    if known.is_true_of(world) and claimed.is_about(world) and rules.proves(known, claimed) {
+      result is none
+    }
+  }
+
   claim every world: Group {
     if result is some(:contradicted) and known.is_true_of(world) and claimed.is_about(world) {
       not claimed.holds_in(world)
@@ -57,6 +67,18 @@ fn order_gap(known: Knowledge, element: Element, order: Order) -> Gap? {
     theorems.order_is_at_most_size(world, element, order)
   }
 
+  claim if result is none { rules.proves_order(known, element, order) }
+  claim every world: Group {
+    if known.is_true_of(world)
+        and world.has(element)
+        and rules.proves_order(known, element, order) {
+      result is none
+    }
+  } by {
+    rule_five_is_sound(known, world, element, order)
+    theorems.order_is_at_most_size(world, element, order)
+  }
+
   if order > known.size { return :contradicted }
   identity = known.identity else return :identity_not_shown
   powers = known_powers(known, element, order)
@@ -76,14 +98,36 @@ fn known_powers(known: Knowledge, element: Element, highest: Order) -> List<Elem
     if known.is_true_of(world) and world.has(element) { are_powers(result, world, element) }
   }
 
+  claim are_derived(result, known, element)
+  claim every world: Group {
+    if known.is_true_of(world) and world.has(element) { miss_no_power(result, known, element) }
+  }
+
   var powers: List<Element?> = [known.identity, element]
-  while powers.size <= highest { powers.push(next_power(known, powers)) }
+  while powers.size <= highest {
+    invariant powers.size >= 2
+    invariant every world: Group {
+      if known.is_true_of(world) and world.has(element) {
+        are_powers(powers, world, element) and miss_no_power(powers, known, element)
+      }
+    }
+
+    next = next_power(known, powers)
+    prove every world: Group, value: Element {
+      if known.is_true_of(world)
+          and world.has(element)
+          and rules.is_known_power(known, element, powers.size, value) {
+        next == value
+      }
+    } by {
+      known_power_has_a_split(powers, known, element, value)
+      known_power_is_true(known, world, element, powers.size, value)
+    }
+
+    powers.push(next)
+  }
 
   powers
-}
-
-spec fn are_powers(powers: [Element?], world: Group, element: Element) -> Bool {
-  every exponent, value in powers { value is none or value == power(world, element, exponent) }
 }
 
 // Looks for two known powers whose exponents add up to the next one, and whose product is known.
@@ -93,6 +137,14 @@ fn next_power(known: Knowledge, powers: [Element?]) -> Element? {
       result is none or result == power(world, element, powers.size)
     }
   }
+
+  claim every element: Element {
+    if are_derived(powers, known, element) and result is some(value) {
+      rules.is_known_power(known, element, powers.size, value)
+    }
+  }
+
+  claim if result is none { has_no_known_split(powers, known) }
 
   for i in 1..powers.size {
     left = powers[i] else continue
@@ -113,7 +165,7 @@ fn next_power(known: Knowledge, powers: [Element?]) -> Element? {
 }
 
 fn subgroup_gap(known: Knowledge, members: Members) -> Gap? {
-  claim (result is none) == is_known_closed(known, members)
+  claim (result is none) == rules.proves_subgroup(known, members)
   claim if result is none { establishes(known, :subgroup(members)) } by {
     known_closure_is_enough(known, members)
   }
@@ -130,19 +182,4 @@ fn subgroup_gap(known: Knowledge, members: Members) -> Gap? {
   }
 
   none
-}
-
-spec fn is_known_closed(known: Knowledge, members: Set<Element>) -> Bool {
-  every x in members, y in members { known.times(x, y) is some(value) and members.has(value) }
-}
-
-proof fn known_closure_is_enough(known: Knowledge, members: Members) {
-  require is_known_closed(known, members)
-  claim every world: Group {
-    if known.is_true_of(world) and Statement.subgroup(members).is_about(world) {
-      is_subgroup(world, members)
-    }
-  } by {
-    theorems.closed_sets_are_subgroups(world, members)
-  }
 }

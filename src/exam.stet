@@ -4,6 +4,7 @@ import ./deduction
 import ./evidence { Gap }
 import ./group { Element, Group, Product }
 import ./report { Report }
+import ./rules
 import ./statement { Statement }
 
 // An exam is unique, so that nobody can get extra answers out of a copy.
@@ -123,6 +124,12 @@ pub fn Exam.defend(edit self, claimed: Statement, citations: [Int]) -> Verdict f
   // True answers may fall short of a true statement, but they never contradict it.
   claim if succeeds { result is not :unproved(:contradicted) }
 
+  // A statement is accepted exactly when the published rules lead to it from the cited answers.
+  claim if succeeds {
+    (result is :proved | :proved_again)
+      == rules.follows(@hidden.size, citations.map(n => @answers[n - 1]), claimed)
+  }
+
   // A proof would have been right whichever group had given the cited answers.
   claim if succeeds and result is :proved | :proved_again {
     every world: Group {
@@ -136,8 +143,10 @@ pub fn Exam.defend(edit self, claimed: Statement, citations: [Int]) -> Verdict f
   if claimed.element_outside(@hidden) is some(element) { fail Refusal.no_such_element(element) }
   cited = @look_up(citations)
 
+  proof evidence.only_truths_follow(@hidden, cited, claimed)
   if counterexample.find(@hidden, claimed) is some(found) { return :refuted(found) }
   known = deduction.deduce(@hidden.size, cited)
+  proof evidence.deduced_knowledge_decides(known, cited, claimed)
   if evidence.find_gap(known, claimed) is some(gap) { return :unproved(gap) }
   if @credited.has(claimed) { return :proved_again }
   @credited.push(claimed)
@@ -146,10 +155,7 @@ pub fn Exam.defend(edit self, claimed: Statement, citations: [Int]) -> Verdict f
 
 fn Exam.look_up(self, citations: [Int]) -> List<Product> fails Refusal {
   claim succeeds == citations.all(n => 1 <= n <= @answers.size)
-  claim if succeeds { result.size == citations.size }
-  claim if succeeds {
-    every i in 0..result.size { result[i] == @answers[citations[i] - 1] }
-  }
+  claim if succeeds { result == citations.map(n => @answers[n - 1]) }
 
   for number in citations {
     if not (1 <= number <= @answers.size) { fail Refusal.no_such_answer(number) }

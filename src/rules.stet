@@ -2,6 +2,15 @@
 // what, and nothing about how to find it. The checker is proved to agree with them.
 import ./deduction { Knowledge }
 import ./group { Element, Product }
+import ./statement { Statement }
+
+// Whether the rules lead from the cited products to the statement. What they lead to is what every
+// complete knowledge has.
+pub spec fn follows(size: Int, cited: [Product], claimed: Statement) -> Bool {
+  every known: Knowledge {
+    if known.size == size and is_complete(known, cited) { proves(known, claimed) }
+  }
+}
 
 // Whether the knowledge has the cited products, and everything that rules 1 to 3 lead to.
 pub spec fn is_complete(known: Knowledge, cited: [Product]) -> Bool {
@@ -44,4 +53,38 @@ pub spec fn obeys_associativity(known: Knowledge) -> Bool {
       known.times(xy, z) == known.times(x, yz)
     }
   }
+}
+
+// Rules 4, 5 and 6.
+pub spec fn proves(known: Knowledge, claimed: Statement) -> Bool {
+  match claimed {
+    :identity(x) => known.identity == x
+    :order(x, n) => proves_order(known, x, n)
+    :subgroup(members) => proves_subgroup(known, members)
+  }
+}
+
+pub spec fn proves_order(known: Knowledge, x: Element, n: Int) -> Bool {
+  e = known.identity else return false
+  is_known_power(known, x, n, e) and every d in 1..n {
+    if n % d == 0 {
+      any value: Element { is_known_power(known, x, d, value) and value != e }
+    }
+  }
+}
+
+// Whether x^n is known to be this value.
+pub spec fn is_known_power(known: Knowledge, x: Element, n: Int, value: Element) -> Bool {
+  decreases max(n, 0)
+
+  if n <= 1 { return n == 1 and value == x }
+  any i in 1..n, left: Element, right: Element {
+    is_known_power(known, x, i, left)
+      and is_known_power(known, x, n - i, right)
+      and known.times(left, right) == value
+  }
+}
+
+pub spec fn proves_subgroup(known: Knowledge, members: Set<Element>) -> Bool {
+  every x in members, y in members { known.times(x, y) is some(value) and members.has(value) }
 }

@@ -18,6 +18,12 @@ spec fn Knowledge.has_spotted_identity(self) -> Bool {
   }
 }
 
+spec fn Knowledge.empty_cells(self) -> Int {
+  claim result >= 0
+
+  @cells.sum(row => row.count(cell => cell is none))
+}
+
 spec fn Knowledge.is_stuck(self) -> Bool {
   every left in 0..@size, right in 0..@size {
     @times(left, right) is not none or not @is_one_step_away(left, right)

@@ -1,0 +1,144 @@
+// Why rules 4 to 6 are sound, and why more knowledge never spoils a proof.
+part of evidence
+
+proof fn known_closure_is_enough(known: Knowledge, members: Members) {
+  require rules.proves_subgroup(known, members)
+  claim every world: Group {
+    if known.is_true_of(world) and Statement.subgroup(members).is_about(world) {
+      is_subgroup(world, members)
+    }
+  } by {
+    theorems.closed_sets_are_subgroups(world, members)
+  }
+}
+
+spec fn are_powers(powers: [Element?], world: Group, element: Element) -> Bool {
+  every exponent, value in powers { value is none or value == power(world, element, exponent) }
+}
+
+spec fn are_derived(powers: [Element?], known: Knowledge, element: Element) -> Bool {
+  every exponent in 1..powers.size {
+    if powers[exponent] is some(value) { rules.is_known_power(known, element, exponent, value) }
+  }
+}
+
+spec fn miss_no_power(powers: [Element?], known: Knowledge, element: Element) -> Bool {
+  every exponent in 1..powers.size, value: Element {
+    if rules.is_known_power(known, element, exponent, value) { powers[exponent] == value }
+  }
+}
+
+spec fn has_no_known_split(powers: [Element?], known: Knowledge) -> Bool {
+  every i in 1..powers.size {
+    if powers[i] is some(left) and powers[powers.size - i] is some(right) {
+      known.times(left, right) is none
+    }
+  }
+}
+
+proof fn known_power_has_a_split(powers: [Element?], known: Knowledge, x: Element, value: Element) {
+  require powers.size >= 2, miss_no_power(powers, known, x)
+  require rules.is_known_power(known, x, powers.size, value)
+  claim not has_no_known_split(powers, known)
+}
+
+proof fn known_power_is_true(known: Knowledge, world: Group, x: Element, n: Int, value: Element) {
+  require known.is_true_of(world), world.has(x), rules.is_known_power(known, x, n, value)
+  decreases n
+  claim value == power(world, x, n)
+
+  if n > 1 {
+    prove every i in 1..n, left: Element, right: Element {
+      if rules.is_known_power(known, x, i, left)
+          and rules.is_known_power(known, x, n - i, right)
+          and known.times(left, right) == value {
+        value == power(world, x, n)
+      }
+    } by {
+      known_power_is_true(known, world, x, i, left)
+      known_power_is_true(known, world, x, n - i, right)
+      theorems.exponents_add(world, x, i, n - i)
+    }
+  }
+}
+
+proof fn rule_five_is_sound(known: Knowledge, world: Group, x: Element, n: Int) {
+  require known.is_true_of(world), world.has(x), n >= 1, rules.proves_order(known, x, n)
+  claim has_order(world, x, n)
+
+  known_power_is_true(known, world, x, n, world.identity)
+  prove every d in 1..n, value: Element {
+    if rules.is_known_power(known, x, d, value) { value == power(world, x, d) }
+  } by {
+    known_power_is_true(known, world, x, d, value)
+  }
+
+  theorems.only_divisors_need_checking(world, x, n)
+}
+
+proof fn known_power_stays_known(
+  known: Knowledge,
+  more: Knowledge,
+  x: Element,
+  n: Int,
+  value: Element,
+) {
+  require known.is_part_of(more), rules.is_known_power(known, x, n, value)
+  decreases n
+  claim rules.is_known_power(more, x, n, value)
+
+  if n > 1 {
+    prove every i in 1..n, left: Element, right: Element {
+      if rules.is_known_power(known, x, i, left)
+          and rules.is_known_power(known, x, n - i, right)
+          and known.times(left, right) == value {
+        rules.is_known_power(more, x, n, value)
+      }
+    } by {
+      known_power_stays_known(known, more, x, i, left)
+      known_power_stays_known(known, more, x, n - i, right)
+    }
+  }
+}
+
+pub proof fn proof_survives_more_knowledge(known: Knowledge, more: Knowledge, claimed: Statement) {
+  require known.is_part_of(more), rules.proves(known, claimed)
+  claim rules.proves(more, claimed)
+
+  if claimed is :order(x, n) {
+    prove every d in 1..n + 1, value: Element {
+      if rules.is_known_power(known, x, d, value) { rules.is_known_power(more, x, d, value) }
+    } by {
+      known_power_stays_known(known, more, x, d, value)
+    }
+  }
+}
+
+// The least complete knowledge can stand for all of them.
+pub proof fn deduced_knowledge_decides(known: Knowledge, cited: [Product], claimed: Statement) {
+  require rules.is_complete(known, cited)
+  require every other: Knowledge {
+    if other.size == known.size and rules.is_complete(other, cited) { known.is_part_of(other) }
+  }
+
+  claim rules.follows(known.size, cited, claimed) == rules.proves(known, claimed)
+
+  prove every other: Knowledge {
+    if rules.proves(known, claimed) and known.is_part_of(other) { rules.proves(other, claimed) }
+  } by {
+    proof_survives_more_knowledge(known, other, claimed)
+  }
+}
+
+pub proof fn only_truths_follow(world: Group, cited: [Product], claimed: Statement) {
+  require world.agrees_with(cited), claimed.is_about(world), cited.size <= 1 << 48
+  claim if rules.follows(world.size, cited, claimed) { claimed.holds_in(world) }
+
+  known = deduction.deduce(world.size, cited)
+  if not rules.proves(known, claimed) { return }
+  match claimed {
+    :identity(_) => {}
+    :order(x, n) => rule_five_is_sound(known, world, x, n)
+    :subgroup(members) => known_closure_is_enough(known, members)
+  }
+}
