@@ -33,6 +33,43 @@ pub spec fn Counterexample.refutes(self, claimed: Statement, world: Group) -> Bo
   }
 }
 
+// Whether a group has the products that the student is shown.
+pub spec fn Counterexample.fits(self, world: Group) -> Bool {
+  match self {
+    :not_identity(product) | :not_closed(product) => world.confirms(product)
+    :wrong_order(powers, square) => world.confirms(square) and every i in 1..powers.size {
+      world.confirms(Product { left: powers[i - 1], right: powers[0], value: powers[i] })
+    }
+  }
+}
+
+// A student needn't take the verdict on trust: the products that are shown are in the table, and
+// the statement is false in any group that has them.
+pub proof fn speaks_for_itself(found: Counterexample, claimed: Statement, hidden: Group) {
+  require claimed.is_about(hidden), found.refutes(claimed, hidden)
+  claim found.fits(hidden)
+  claim every world: Group {
+    if found.fits(world) { not claimed.holds_in(world) }
+  }
+
+  if found is :wrong_order(powers, square) and claimed is :order(element, _) {
+    prove every world: Group {
+      if found.fits(world) { not claimed.holds_in(world) }
+    } by {
+      steps_give_the_power(powers, square, world, powers.size)
+      theorems.cancellation(world, square.left, square.left)
+    }
+  }
+}
+
+proof fn steps_give_the_power(powers: Powers, square: Product, world: Group, exponent: Int) {
+  require Counterexample.wrong_order(powers, square).fits(world), world.has(powers[0])
+  require 1 <= exponent <= powers.size
+  claim powers[exponent - 1] == power(world, powers[0], exponent)
+
+  if exponent > 1 { steps_give_the_power(powers, square, world, exponent - 1) }
+}
+
 pub fn find(world: Group, claimed: Statement) -> Counterexample? {
   proved require claimed.is_about(world)
   claim (result is none) == claimed.holds_in(world)

@@ -209,11 +209,45 @@ fn Revealed.makes_true(self, statement: Str) -> Bool {
   }
 }
 
+// The products that a reply shows, each written as in "a*b = c".
+fn products_in(reply: Str) -> List<(Text, Text, Text)> {
+  stars = List.filled_by(reply.size, at => at).filter(at => reply[at] == '*')
+  stars.map(at => (copy reply[at - 1..at], copy reply[at + 1..at + 2], copy reply[at + 5..at + 6]))
+}
+
 // Whether the reply shows at least one product, and all that it shows are in the table.
 fn Revealed.bears_out(self, reply: Str) -> Bool {
-  stars = List.filled_by(reply.size, at => at).filter(at => reply[at] == '*')
-  not stars.is_empty()
-    and stars.all(at => @times(reply[at - 1..at], reply[at + 1..at + 2]) == reply[at + 5..at + 6])
+  shown = products_in(reply)
+  not shown.is_empty() and shown.all(((x, y, value)) => @times(x, y) == value)
+}
+
+// Whether the products in the reply are enough to refute the statement, without the table. An
+// element is the identity just if it's its own square.
+fn refutes(reply: Str, statement: Str) -> Bool {
+  shown = Map.of(products_in(reply), ((x, y, value)) => ((x, y), value))
+  words = statement.words().map(word => "{word}")
+  match words {
+    ["identity", x] => shown.get((x, x)) is some(square) and square != x
+    ["order", x, n] => {
+      order = n.to_int() else panic("not an order")
+      var power = x
+      for _ in 1..order {
+        if shown.get((power, power)) == power { return true }
+        power = shown.get((power, x)) else return false
+      }
+
+      shown.get((power, power)) is some(square) and square != power
+    }
+    else => shown.any(((x, y), value) => words.has(x) and words.has(y) and not words.has(value))
+  }
+}
+
+test "the audit isn't satisfied by products that leave the claim open" {
+  expect not refutes("b*b = f", "identity a")
+  expect not refutes("a*a = d, d*a = f", "order a 6")
+  expect not refutes("a*a = d, f*f = f", "order a 6")
+  expect not refutes("a*a = d, d*a = f, f*f = f", "order a 3")
+  expect not refutes("b*a = c, b*b = f", "subgroup f b")
 }
 
 test "a whole exam stands up to the table that's revealed" (seed: u64) with scenarios {
@@ -261,6 +295,7 @@ test "a whole exam stands up to the table that's revealed" (seed: u64) with scen
         expect verdict.starts_with("unproved: ")
       } else {
         expect verdict.contains("\nfalse: ") and revealed.bears_out(verdict)
+        expect refutes(verdict, guesses[i])
       }
     }
   })
