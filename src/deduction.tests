@@ -1,5 +1,6 @@
 import random
 import ./collection
+import ./plain_rules { Facts }
 
 fn knowing(size: GroupSize, equations: [(Element, Element, Element)]) -> Knowledge {
   deduce(size, equations.map(((left, right, value)) => Product { left, right, value }))
@@ -39,44 +40,12 @@ test "the powers of a generator give the whole table" {
   expect known.entries().size == 144
 }
 
-// Rules 1 to 3, applied as they're worded until nothing more follows.
-fn plain_closure(size: Int, cited: [Product]) -> Set<(Int, Int, Int)> {
-  var facts = Map<(Int, Int), Int>()
-  for product in cited { facts[(product.left, product.right)] = product.value }
-
-  loop {
-    before = copy facts
-    for e in 0..size {
-      if not (any x in 0..size { before.get((e, x)) == x or before.get((x, e)) == x }) { continue }
-      for x in 0..size {
-        facts[(e, x)] = x
-        facts[(x, e)] = x
-      }
-
-      for (x, y), value in before {
-        if value == e { facts[(y, x)] = e }
-      }
-    }
-
-    for (x, y), p in before {
-      for z in 0..size {
-        q = before.get((y, z)) else continue
-        if before.get((p, z)) is some(value) { facts[(x, q)] = value }
-        if before.get((x, q)) is some(value) { facts[(p, z)] = value }
-      }
-    }
-
-    if facts.size == before.size {
-      return Set.of(facts.map((key, value) => (key.0, key.1, value)))
-    }
-  }
-}
-
 test "exactly the products that the rules give are deduced" (seed: u64) {
   world = collection.draw(seed).group
   var rng = random.stream(seed, 1), cited = List<Product>()
   for _ in 0..14 {
     cited.push(world.product(rng.below(world.size), rng.below(world.size)))
-    expect deduce(world.size, cited).entries() == plain_closure(world.size, cited)
+    expected = Facts(world.size, cited).products.map(((x, y), value) => (x, y, value))
+    expect deduce(world.size, cited).entries() == Set.of(expected)
   }
 }

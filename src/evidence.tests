@@ -1,6 +1,6 @@
 import random
 import ./collection
-import ./group { Product }
+import ./plain_rules { Facts }
 
 fn gap(claimed: Statement, equations: [(Element, Element, Element)]) -> Gap? {
   cited = equations.map(((left, right, value)) => Product { left, right, value })
@@ -45,30 +45,39 @@ test "two flips make a subgroup of four only once they're shown to commute" {
   expect gap(klein, [(0, 0, 0), (1, 1, 0), (2, 2, 0), (1, 2, 3), (2, 1, 3)]) is none
 }
 
-// Rule 5, as it's worded.
-fn passes_rule_five(known: Knowledge, x: Element, n: Int) -> Bool {
-  e = known.identity else return false
-  var powers = Map.of_pairs([(1, x)])
-  for _ in 0..n {
-    before = copy powers
-    for i, left in before {
-      for j, right in before {
-        if i + j <= n and known.times(left, right) is some(value) { powers[i + j] = value }
-      }
-    }
-  }
+// Cites random products, and gives the checker's knowledge of them and the model's.
+fn after_random_citations(world: Group, count: Int, edit rng: random.Rng) -> (Knowledge, Facts) {
+  cited = List.filled_by(count, _ => world.product(rng.below(world.size), rng.below(world.size)))
+  (deduction.deduce(world.size, cited), Facts(world.size, cited))
+}
 
-  powers.get(n) == e and every d in 1..n { n % d != 0 or (powers.has(d) and powers.get(d) != e) }
+test "exactly the identities that rule 4 allows are accepted" (seed: u64) {
+  world = collection.draw(seed).group
+  var rng = random.stream(seed, 1)
+  (known, facts) = after_random_citations(world, rng.below(15), edit rng)
+  for x in 0..world.size {
+    expect (find_gap(known, :identity(x)) is none) == facts.proves(:identity(x))
+  }
 }
 
 test "exactly the orders that rule 5 allows are accepted" (seed: u64) {
   world = collection.draw(seed).group
   var rng = random.stream(seed, 1)
-  cited = List.filled_by(14, _ => world.product(rng.below(world.size), rng.below(world.size)))
-  known = deduction.deduce(world.size, cited)
+  (known, facts) = after_random_citations(world, 14, edit rng)
   for x in 0..world.size {
     for n in 1..=14 {
-      expect (find_gap(known, :order(x, n)) is none) == passes_rule_five(known, x, n)
+      expect (find_gap(known, :order(x, n)) is none) == facts.proves(:order(x, n))
     }
+  }
+}
+
+test "exactly the subgroups that rule 6 allows are accepted" (seed: u64) {
+  world = collection.draw(seed).group
+  var rng = random.stream(seed, 1)
+  (known, facts) = after_random_citations(world, rng.below(15), edit rng)
+  elements = List.filled_by(world.size, x => Element(x))
+  for subset in 1..(1 << world.size) {
+    claimed = subgroup(elements.filter(x => ((subset >> x) & 1) == 1))
+    expect (find_gap(known, claimed) is none) == facts.proves(claimed)
   }
 }

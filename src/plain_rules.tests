@@ -1,0 +1,69 @@
+// The rules of rules.txt, applied as they're worded. It shares no logic with the checker, and
+// other tests compare the two.
+import ./group { Product }
+import ./statement { Statement }
+
+// The products that are known, by their factors.
+pub data Facts { size: Int, products: Map<(Int, Int), Int> }
+
+// Applies rules 1 to 3 until nothing more follows.
+pub fn Facts.new(size: Int, cited: [Product]) -> Facts {
+  var facts = Map<(Int, Int), Int>()
+  for product in cited { facts[(product.left, product.right)] = product.value }
+
+  loop {
+    before = copy facts
+    for e in 0..size {
+      if not is_shown_identity(size, before, e) { continue }
+      for x in 0..size {
+        facts[(e, x)] = x
+        facts[(x, e)] = x
+      }
+
+      for (x, y), value in before {
+        if value == e { facts[(y, x)] = e }
+      }
+    }
+
+    for (x, y), p in before {
+      for z in 0..size {
+        q = before.get((y, z)) else continue
+        if before.get((p, z)) is some(value) { facts[(x, q)] = value }
+        if before.get((x, q)) is some(value) { facts[(p, z)] = value }
+      }
+    }
+
+    if facts.size == before.size { return Facts { size, products: facts } }
+  }
+}
+
+fn is_shown_identity(size: Int, products: Map<(Int, Int), Int>, e: Int) -> Bool {
+  any y in 0..size { products.get((e, y)) == y or products.get((y, e)) == y }
+}
+
+// Rules 4, 5 and 6.
+pub fn Facts.proves(self, claimed: Statement) -> Bool {
+  match claimed {
+    :identity(x) => is_shown_identity(@size, @products, x)
+    :order(x, n) => any e in 0..@size {
+      is_shown_identity(@size, @products, e) and @proves_order(e, x, n)
+    }
+    :subgroup(members) => every x in members, y in members {
+      any z in members { @products.get((x, y)) == Int(z) }
+    }
+  }
+}
+
+fn Facts.proves_order(self, e: Int, x: Int, n: Int) -> Bool {
+  var powers = Map.of_pairs([(1, x)])
+  for _ in 0..n {
+    before = copy powers
+    for i, left in before {
+      for j, right in before {
+        if i + j <= n and @products.get((left, right)) is some(value) { powers[i + j] = value }
+      }
+    }
+  }
+
+  powers.get(n) == e and every d in 1..n { n % d != 0 or (powers.has(d) and powers.get(d) != e) }
+}
