@@ -100,6 +100,9 @@ fn derive_power(powers: Powers) -> Text {
 }
 
 pub fn farewell(results: Report, title: Str) -> Text {
+  claim never panics
+  claim terminates
+
   var lines: List<Text> = ["It was {title}.", "Row x, column y holds x*y."]
   lines += multiplication_table(results.revealed)
   for claimed in results.credited { lines.push("You proved that {describe(claimed)}.") }

@@ -2,7 +2,7 @@
 import ./deduction
 import ./evidence
 import ./group { Element, Group, GroupSize, Product }
-import ./statement { Statement }
+import ./statement { Members, Statement }
 
 pub data Report { revealed: Group, answers: List<Product>, credited: List<Statement> }
 
@@ -27,7 +27,8 @@ fn for_each_statement(size: GroupSize, visit: fn(Statement)) {
     for order in 1..=size { visit(:order(element, order)) }
   }
 
-  for subset in 1..(1 << size) {
-    visit(:subgroup(Set.of(elements.filter(element => ((subset >> element) & 1) == 1))))
+  for subset in 0..(1 << size) {
+    chosen = Set.of(elements.filter(element => ((subset >> element) & 1) == 1))
+    if Members.of(chosen) is some(members) { visit(:subgroup(members)) }  // All but the empty set.
   }
 }

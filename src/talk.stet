@@ -17,21 +17,14 @@ pub const options: listener.Options = listener.Options {
 }
 
 // What the connection does after a line.
-type Next = reply(Text) | finish
+pub type Next = reply(Text) | finish
 
 pub fn handle_connection(edit connection: listener.Connection, hidden: NamedGroup) {
   var sitting = Exam(hidden.group)
   connection.send("{replies.greeting(sitting)}\n")
   loop {
     line = next_line(edit connection)
-    next = run_command(edit sitting, commands.parse(line)) catch e {
-      match e {
-        commands.SyntaxError(error) => :reply(replies.syntax_error(error))
-        exam.Refusal(reason) => :reply(replies.refusal(reason))
-      }
-    }
-
-    match next {
+    match respond(edit sitting, line) {
       :reply(text) => connection.send("{text}\n")
       :finish => return connection.send("{replies.farewell(sitting.finish(), hidden.title)}\n")
     }
@@ -49,6 +42,42 @@ fn next_line(edit connection: listener.Connection) -> List<u8> {
     }
 
     if not line.trim().is_empty() { return line }
+  }
+}
+
+// Runs one line against the exam.
+pub fn respond(edit sitting: Exam, line: [u8]) -> Next fails nothing {
+  // No line can lose a student's exam.
+  claim never panics
+  claim terminates
+  claim (result is :finish) == (commands.parse(line) returns :finish)
+
+  // Questions are spent, and credits are earned, only on the student's own word.
+  claim sitting.questions_left() == old sitting.questions_left()
+    or commands.parse(line) returns :ask(_, _) | :enter_claim_mode
+  claim sitting.credited == old sitting.credited
+    or (commands.parse(line) returns :defend(claimed, _)
+      and sitting.credited == old sitting.credited + [claimed])
+
+  // A question or a claim reaches the exam as it was read, and the reply words the exam's answer.
+  claim if commands.parse(line) returns :ask(left, right) { Exam.ask(_, left, right) called }
+  claim if commands.parse(line) returns :defend(claimed, citations) {
+    Exam.defend(_, claimed, citations) called
+  }
+
+  claim every Exam.ask(_, _, _) returned given {
+    result == :reply(replies.answer(given, sitting.questions_left()))
+  }
+
+  claim every Exam.defend(_, claimed, _) returned given {
+    result == :reply(replies.verdict(claimed, given))
+  }
+
+  run_command(edit sitting, commands.parse(line)) catch e {
+    match e {
+      commands.SyntaxError(error) => :reply(replies.syntax_error(error))
+      exam.Refusal(reason) => :reply(replies.refusal(reason))
+    }
   }
 }
 
