@@ -56,6 +56,9 @@ pub fn Exam.new(hidden: Group) -> Exam {
   Exam { hidden }
 }
 
+// Only proofs can look at the table.
+pub spec fn Exam.table(self) -> Group { @hidden }
+
 pub fn Exam.group_size(self) -> group.GroupSize { @hidden.size }
 
 pub fn Exam.questions_left(self) -> Int {

@@ -7,6 +7,7 @@ import net
 import tasks
 import server/listener
 import ./collection
+import ./secrecy
 import ./talk
 
 data Options is cli.Cli {
