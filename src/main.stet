@@ -15,6 +15,9 @@ data Options is cli.Cli {
   seed: u64?,           // gives every student the same table
 }
 
+// Only talk.stet speaks to a student.
+claim never uses network except [listener.serve, talk.handle_connection, talk.send_goodbye]
+
 // The exit code is 2 for a bad option, and 1 for any other failure.
 fn main() {
   Options { listen: address, seed } = cli.read<Options>("examiner")

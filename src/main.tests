@@ -47,6 +47,41 @@ test "without a seed, students get different groups" with scenarios {
   })
 }
 
+// Everything that a student is sent in an exam with this seed, a reply at a time.
+fn transcript(seed: Int, lines: [Text]) -> List<Text> {
+  var replies = List<Text>()
+  scenarios.run(main, settings: ["--listen", "127.0.0.1:8090", "--seed", "{seed}"], () => {
+    replies.push(receive("ann"))
+    for line in lines { replies.push(say("ann", line)) }
+
+    wait(31m)
+    replies.push(receive("ann"))
+  })
+
+  replies
+}
+
+// Finds a seed that hides C6 with f*a = a and b*b = f, which are also true of seed 28's D3.
+fn cyclic_twin_seed() -> Int {
+  for seed in 0..10_000 {
+    collection.NamedGroup { title, group: twin } = collection.draw(u64(seed))
+    if title == "the cyclic group C6" and twin.times(4, 0) == 0 and twin.times(1, 1) == 4 {
+      return seed
+    }
+  }
+
+  panic("no such seed")
+}
+
+test "a student can't tell apart two groups that give the same answers" with scenarios {
+  questions: List<Text> = ["ask f a", "ask b b", "ask f a", "help", "rules"]
+  slips: List<Text> = ["ask a p", "ask a", "hello", "x".repeat(1025), "order p 2 by 9"]
+  too_early: List<Text> = ["identity f by 1", "identity a", "order a 6", "subgroup c f"]
+  ungraded: List<Text> = ["claim", "help", "rules", "ask a a", "identity p", "order a 6 by 3"]
+  lines = questions + slips + too_early + ungraded
+  expect transcript(28, lines) == transcript(cyclic_twin_seed(), lines)
+}
+
 test "repeats and slips cost no question" with scenarios {
   with_server(() => {
     _ = receive("ann")

@@ -8,6 +8,7 @@ import ./exam { Exam }
 import ./replies
 
 const max_line_size = 1024
+const line_too_long: Text = "error: a line may have at most {max_line_size} bytes"
 
 pub const options: listener.Options = listener.Options {
   idle_timeout: 30m,  // A student needs time to think.
@@ -20,16 +21,43 @@ pub const options: listener.Options = listener.Options {
 pub type Next = reply(Text) | finish
 
 pub fn handle_connection(edit connection: listener.Connection, hidden: NamedGroup) {
+  // There's one exam, on the hidden group, and only the student's own lines act on it.
+  claim before Exam.new(group) { group == hidden.group and Exam.new never called }
+  claim before respond(_, line) { last next_line returned line }
+  claim never uses Exam.ask except [respond]
+  claim never uses Exam.defend except [respond]
+  claim never uses Exam.enter_claim_mode except [respond]
+
+  // The student is sent only what secrecy.stet covers, until they end the exam.
+  claim before send_line(_, text) {
+    text == line_too_long
+      or (last replies.greeting returned greeting and text == greeting)
+      or (last respond returned :reply(reply) and text == reply)
+      or (last replies.farewell returned farewell and text == farewell)
+  }
+
+  claim before replies.farewell(results, title) {
+    last respond returned :finish and results.revealed == hidden.group and title == hidden.title
+  }
+
+  claim never uses network except [
+    send_line,
+    listener.Connection.read_line,
+    listener.Connection.skip_line,
+  ]
+
   var sitting = Exam(hidden.group)
-  connection.send("{replies.greeting(sitting)}\n")
+  send_line(edit connection, replies.greeting(sitting))
   loop {
     line = next_line(edit connection)
     match respond(edit sitting, line) {
-      :reply(text) => connection.send("{text}\n")
-      :finish => return connection.send("{replies.farewell(sitting.finish(), hidden.title)}\n")
+      :reply(text) => send_line(edit connection, text)
+      :finish => return send_line(edit connection, replies.farewell(sitting.finish(), hidden.title))
     }
   }
 }
+
+fn send_line(edit connection: listener.Connection, text: Str) { connection.send("{text}\n") }
 
 // Skips blank and overlong lines. No slip closes the connection, since that would lose the exam.
 fn next_line(edit connection: listener.Connection) -> List<u8> {
@@ -37,7 +65,7 @@ fn next_line(edit connection: listener.Connection) -> List<u8> {
     connection.mark_idle()  // A shutdown doesn't wait for a connection that is between requests.
     line = connection.read_line(max_line_size) catch :too_long {
       connection.skip_line()
-      connection.send("error: a line may have at most {max_line_size} bytes\n")
+      send_line(edit connection, line_too_long)
       continue
     }
 
@@ -50,6 +78,7 @@ pub fn respond(edit sitting: Exam, line: [u8]) -> Next fails nothing {
   // No line can lose a student's exam.
   claim never panics
   claim terminates
+  claim sitting.table() == old sitting.table()
   claim (result is :finish) == (commands.parse(line) returns :finish)
 
   // Questions are spent, and credits are earned, only on the student's own word.
