@@ -55,3 +55,25 @@ test "every group is drawn, with its identity under every name" {
 
   expect seen.size == all.sum(named => named.group.size)
 }
+
+fn entries(subject: Group) -> List<Element> {
+  List.filled_by(
+    subject.size * subject.size,
+    at => subject.times(at / subject.size, at % subject.size),
+  )
+}
+
+test "every bit of the seed matters" {
+  // Seed 6 hides C12, whose table is one of 120 million.
+  flipped = u64(6) ^ (u64(1) << each(0..64))
+  expect entries(draw(flipped).group) != entries(draw(6).group)
+}
+
+test "the draws cover every table of a small group, and don't repeat one of a large group" {
+  tables = List.filled_by(10_000, seed => entries(draw(u64(seed)).group))
+
+  // A group has n! tables, divided by its number of automorphisms.
+  expect Set.of(tables.filter(cells => cells.size == 4 * 4)).size == 24 / 2 + 24 / 6
+  largest = tables.filter(cells => cells.size == 12 * 12)
+  expect largest.size > 2000 and Set.of(largest).size == largest.size
+}

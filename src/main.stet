@@ -6,7 +6,7 @@ import cli
 import net
 import tasks
 import server/listener
-import ./collection
+import ./collection { NamedGroup }
 import ./secrecy
 import ./talk
 
@@ -26,11 +26,24 @@ fn main() {
     address.port,
     talk.options,
     port => Console.line("listening on {address.line_with_port(port)}"),
-    connection => talk.handle_connection(edit connection, collection.draw(seed else fresh_seed())),
+    connection => {
+      claim before talk.handle_connection(_, hidden) { last choose_group(seed) returned hidden }
+
+      talk.handle_connection(edit connection, choose_group(seed))
+    },
     talk.send_goodbye,
   )
   if not has_listened { tasks.quit(1) }
 }
 
-// Each exam gets its own, so a table that has been revealed says nothing about the next one.
-fn fresh_seed() -> u64 { Random.bytes(8).load_le64(0) }
+// Each exam gets 64 random bits of its own, so a table that has been revealed says nothing about
+// the next one.
+fn choose_group(fixed_seed: u64?) -> NamedGroup {
+  claim if fixed_seed is some(seed) {
+    result == collection.draw(seed)
+  } else {
+    last Random.bytes(8) returned bytes and result == collection.draw(bytes.load_le64(0))
+  }
+
+  collection.draw(fixed_seed else Random.bytes(8).load_le64(0))
+}

@@ -47,6 +47,26 @@ test "without a seed, students get different groups" with scenarios {
   })
 }
 
+test "without a seed, a revealed table doesn't come round again" with scenarios {
+  // A group of 12 has some 20 million tables or more. Small groups have so few that some repeat.
+  var tables = List<Text>()
+  with_unseeded_server(() => {
+    for _ in 0..2 {
+      for _ in 0..100 {
+        farewell = say("ann", "reveal")
+        if farewell.contains("a group of 12 ") { tables.push(farewell) }
+        scenarios.close("ann")
+      }
+
+      scenarios.kill()
+      scenarios.start([])
+    }
+  })
+
+  expect tables.size >= 30
+  expect Set.of(tables).size == tables.size
+}
+
 // Everything that a student is sent in an exam with this seed, a reply at a time.
 fn transcript(seed: Int, lines: [Text]) -> List<Text> {
   var replies = List<Text>()
