@@ -2,6 +2,10 @@
 import random
 import tasks
 import server/scenarios { checkpoint, send_sigterm, wait, write_bytes }
+import ./group { Element, Group, Product }
+import ./names { name }
+import ./plain_rules { Facts }
+import ./statement { Statement }
 
 // This seed hides D3, in which f is the identity, a and d are turns, and b, c and g are flips.
 //
@@ -107,6 +111,10 @@ test "repeats and slips cost no question" with scenarios {
     _ = receive("ann")
     first = say("ann", "ask b b")
     expect say("ann", "ask a p") == "error: this group has no element p"
+    expect say("ann", "ask k a") == "error: this group has no element k"
+    expect say("ann", "ask e a") == "error: name each element by one of the letters in the greeting"
+    expect say("ann", "order a 0").starts_with("error: an order is a whole number from 1")
+    expect say("ann", "identity a by b") == "error: cite each answer by its number"
     expect say("ann", "ask a") == "error: write it as ask X Y"
     expect say("ann", "aks a b") == "error: unknown command, try help"
     expect say("ann", "ask a b".pad_end(1025)) == "error: a line may have at most 1024 bytes"
@@ -353,5 +361,105 @@ test "a whole exam stands up to the table that's revealed" (seed: u64) with scen
         expect refutes(verdict, guesses[i])
       }
     }
+  })
+}
+
+// An exam as NOTES.md and the published rules describe it.
+type ModelExam {
+  hidden: Group,
+  answers: List<Product> = [],
+  has_stopped_asking: Bool = false,
+  credited: Set<Text> = Set(),
+}
+
+fn ModelExam.questions_left(self) -> Int {
+  if @has_stopped_asking { 0 } else { @hidden.size + 2 - @answers.size }
+}
+
+// Returns how the reply has to begin.
+fn ModelExam.ask(edit self, x: Element, y: Element) -> Text {
+  if @questions_left() == 0 { return "error: the questions are over" }
+  product = @hidden.product(x, y)
+  @answers.push_unique(product)
+  number = (@answers.find(product) else panic("it was just added")) + 1
+  "answer: [{number}] {name(x)}*{name(y)} = {name(product.value)} ({@questions_left()} question"
+}
+
+// The rules prove every true statement from the whole table, so this stands for the truth.
+fn whole_table(hidden: Group) -> Facts {
+  size = hidden.size
+  Facts(size, List.filled_by(size * size, at => hidden.product(at / size, at % size)))
+}
+
+// Returns how the reply's last line has to begin and end.
+fn ModelExam.defend(edit self, truth: Facts, claimed: Statement, citations: [Int]) -> (Text, Text) {
+  if @questions_left() > 0 { return ("error: first type claim", "") }
+  if citations.any(n => n > @answers.size) { return ("error: there is no answer", "") }
+  if not truth.proves(claimed) { return ("false: ", "") }
+  cited = citations.map(n => @answers[n - 1])
+  if not Facts(@hidden.size, cited).proves(claimed) { return ("unproved: ", "") }
+  ("proved: ", if @credited.add(typed(claimed)) { "(1 credit)" } else { "(already credited)" })
+}
+
+fn typed(claimed: Statement) -> Text {
+  match claimed {
+    :identity(x) => "identity {name(x)}"
+    :order(x, n) => "order {name(x)} {n}"
+    :subgroup(members) => "subgroup {members.keys().sorted().map(name).join(" ")}"
+  }
+}
+
+// A statement about the powers of one element, which is true more often than not.
+fn likely_statement(hidden: Group, edit rng: random.Rng) -> Statement {
+  base: Element = rng.below(hidden.size)
+  var powers: List<Element> = [base]
+  while powers[powers.size - 1] != hidden.identity and rng.chance(0.9) {
+    powers.push(hidden.times(powers[powers.size - 1], base))
+  }
+
+  match rng.below(3) {
+    0 => :identity(powers[powers.size - 1])
+    1 => :order(base, powers.size)
+    else => :subgroup(Set.of(powers))
+  }
+}
+
+// Returns the line that ends a reply, which has to be the only one that isn't indented.
+fn status_line(reply: Str) -> Text {
+  lines = reply.lines()
+  expect lines[..lines.size - 1].all(line => line.starts_with("  "))
+  copy lines[lines.size - 1]
+}
+
+test "a whole exam goes as a plain model says" (seed: u64) with scenarios {
+  scenarios.run(main, settings: ["--listen", "127.0.0.1:8090", "--seed", "{seed}"], () => {
+    hidden = collection.draw(seed).group
+    truth = whole_table(hidden)
+    var rng = random.stream(seed, 1), model = ModelExam { hidden }
+    expect status_line(receive("ann")).starts_with("ready: {model.questions_left()} questions")
+    for step in 0..50 {
+      if rng.chance(0.03) {
+        model.has_stopped_asking = true
+        expect say("ann", "claim").starts_with("ok: in claim mode")
+      } else if rng.chance(if step < 20 { 0.9 } else { 0.1 }) {
+        x: Element = rng.below(hidden.size)
+        y: Element = rng.below(hidden.size)
+        expect say("ann", "ask {name(x)} {name(y)}").starts_with(model.ask(x, y))
+      } else {
+        claimed = likely_statement(hidden, edit rng)
+        var citations = List.filled_by(model.answers.size, i => i + 1).filter(_ => rng.chance(0.8))
+        if rng.chance(0.05) { citations.push(model.answers.size + 1) }
+        rng.shuffle(edit citations)
+
+        (opening, ending) = model.defend(truth, claimed, citations)
+        line = "{typed(claimed)} by {citations.map(n => "{n}").join(" ")}"
+        status = status_line(say("ann", line))
+        expect status.starts_with(opening) and status.ends_with(ending)
+      }
+    }
+
+    farewell = say("ann", "reveal")
+    expect farewell.count("You proved that") == model.credited.size
+    expect status_line(farewell).starts_with("bye: you earned {model.credited.size} credit")
   })
 }
