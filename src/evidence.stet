@@ -76,7 +76,6 @@ fn order_gap(known: Knowledge, element: Element, order: Order) -> Gap? {
     }
   } by {
     rule_five_is_sound(known, world, element, order)
-    theorems.order_is_at_most_size(world, element, order)
   }
 
   if order > known.size { return :contradicted }
@@ -105,7 +104,6 @@ fn known_powers(known: Knowledge, element: Element, highest: Order) -> List<Elem
 
   var powers: List<Element?> = [known.identity, element]
   while powers.size <= highest {
-    invariant powers.size >= 2
     invariant every world: Group {
       if known.is_true_of(world) and world.has(element) {
         are_powers(powers, world, element) and miss_no_power(powers, known, element)
@@ -120,7 +118,6 @@ fn known_powers(known: Knowledge, element: Element, highest: Order) -> List<Elem
         next == value
       }
     } by {
-      known_power_has_a_split(powers, known, element, value)
       known_power_is_true(known, world, element, powers.size, value)
     }
 

@@ -53,6 +53,7 @@ pub proof fn closed_sets_are_subgroups(world: Group, members: Members) {
     cancellation(world, y, first)
   }
 
+  // So the identity is a member.
   prove members.has(world.identity)
 
   // Each member then reaches the identity, by way of its inverse.

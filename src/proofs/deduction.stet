@@ -59,12 +59,6 @@ proof fn stuck_knowledge_is_closed(known: Knowledge, world: Group) {
     theorems.cancellation(world, x, y)
   }
 
-  prove every x in 0..known.size, y in 0..known.size {
-    if known.identity == x { known.times(x, y) == y and known.times(y, x) == y }
-  } by {
-    prove known.is_one_step_away(x, y) and known.is_one_step_away(y, x)
-  }
-
   // Rule 3.
   prove every x in 0..known.size, y in 0..known.size, z in 0..known.size {
     if known.times(x, y) is some(xy) and known.times(y, z) is some(yz) {
@@ -84,9 +78,13 @@ proof fn brackets_move(known: Knowledge, world: Group, x: Element, y: Element, z
   xy = known.times(x, y) else return
   yz = known.times(y, z) else return
 
-  // The two sides are equal in the group, and each is one step away from the other.
+  // The two sides are equal in the group.
   prove xy == world.times(x, y) and yz == world.times(y, z) and world.has(xy) and world.has(yz)
   theorems.associativity(world, x, y, z)
+
+  // If only one of them were known, the other would be one step away.
   prove if known.times(x, yz) is not none { known.can_move_brackets(xy, z) }
+
+  // And the same the other way round.
   prove if known.times(xy, z) is not none { known.can_move_brackets(x, yz) }
 }

@@ -36,12 +36,6 @@ spec fn has_no_known_split(powers: [Element?], known: Knowledge) -> Bool {
   }
 }
 
-proof fn known_power_has_a_split(powers: [Element?], known: Knowledge, x: Element, value: Element) {
-  require powers.size >= 2, miss_no_power(powers, known, x)
-  require rules.is_known_power(known, x, powers.size, value)
-  claim not has_no_known_split(powers, known)
-}
-
 proof fn known_power_is_true(known: Knowledge, world: Group, x: Element, n: Int, value: Element) {
   require known.is_true_of(world), world.has(x), rules.is_known_power(known, x, n, value)
   decreases n
@@ -67,6 +61,8 @@ proof fn rule_five_is_sound(known: Knowledge, world: Group, x: Element, n: Int) 
   claim has_order(world, x, n)
 
   known_power_is_true(known, world, x, n, world.identity)
+
+  // The smaller powers that the rule compares with the identity are the true ones too.
   prove every d in 1..n, value: Element {
     if rules.is_known_power(known, x, d, value) { value == power(world, x, d) }
   } by {
