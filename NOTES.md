@@ -9,9 +9,12 @@
 1. What's hidden really is a group.
 2. Every answer that I get agrees with one table, which is fixed at the start and revealed at the end.
 3. I get all the questions that I was promised, and no more.
-4. I get proof credit only if the products that I cite establish my claim under the published rules. A lucky guess earns nothing.
+4. I get proof credit if, and only if, the products that I cite establish my claim under the published rules. A lucky guess earns nothing.
 5. My claim is called false only if it is false, and then I'm shown products from the table that refute it.
 6. No claim earns credit twice, and nothing earns credit once the table has been shown.
+7. Until claim mode, I learn only the group's size and the products that I ask for, unless I end the exam.
+8. Unless the server has a `--seed`, my table is drawn afresh, so one that I've seen doesn't give away the next.
+9. A line that's refused costs me nothing, and never ends my exam.
 
 ## Other rules
 - A repeated question costs nothing and gets its earlier number, as long as any questions are left.

@@ -69,16 +69,41 @@ Each reply ends with its only unindented line, which begins with `ready:`, `answ
 
 ## What's proved, and what isn't
 
-Proved, of the exam's logic:
+### Proved
+
+Questions:
 - An exam's table never changes. Every answer agrees with it, and it's the table that is handed over at the end.
-- A question about the group's elements is answered whenever you have one left, and costs at most one. You never get more answers than the limit, or any in claim mode.
-- A claim earns credit only if it's true in every group of that size that agrees with the answers you cited. No claim earns credit twice.
-- A claim is rejected as false exactly when it is false. Its counterexample comes from the table and contradicts the claim.
+- A question about the group's elements is answered whenever you have one left. A new one costs exactly one, and a repeat costs nothing. You never get more answers than the limit, or any in claim mode.
+- Only `ask` and `claim` use up questions, and no answer or credit is ever taken back.
 
-Checked at run time: each table is checked against the group axioms before its exam starts.
+Claims:
+- A claim is accepted exactly when the published rules lead to it from the answers that you cite, so a good proof is always paid. It earns a credit the first time, and never again. Nothing else earns one.
+- Whatever the rules say, an accepted claim is true in every group of that size that agrees with the answers you cited.
+- A claim is rejected as false exactly when it is false. The products in its counterexample come from the table, and the claim is false in any group that has them.
 
-Only tested:
-- That the checker accepts just what the published rules allow. Rules 1, 2, 3 and 5 are compared with plain models, and all six have examples.
+The secret:
+- Until a claim of yours is graded or the exam ends, replies tell you only the group's size and the products that you ask for. Two tables that agree on those give the same greeting and the same replies, errors included.
+- Without `--seed`, each exam's table is drawn with 64 random bits of its own.
+
+The connection:
+- It holds one exam, and only your own lines act on it. The table is shown only when you end the exam.
+- Working out the reply to a line always finishes and never panics, whatever the line is. The same goes for the last reply, with the table.
+
+### Where the proofs stop
+- They begin with a command as it was read, and end with the answer or verdict that's put into words. Reading and wording are only tested.
+- "The published rules" means [src/rules.stet](src/rules.stet), which restates [the text that students see](src/rules.txt). Only a reader can check that the two say the same thing.
+- The proof of secrecy is about what replies say. It doesn't cover how long they take, or the goodbye after a timeout or a shutdown. A verdict does give away more of the table, which is why there's no way back from claim mode.
+- A fresh table needn't be a new one. There are only 16 tables of size 4, so those come round often. With `--seed`, a student can reveal the table on one connection and use it on another, though credit still needs evidence.
+- A connection can still be stopped by its limits on memory and processor time. Those aren't proved to be enough.
+
+### Checked at run time
+That what's hidden is a group: each generated table is checked against the axioms before its exam starts, and one that failed would never be used.
+
+### Only tested
+- Reading commands and wording replies. That includes the printed counterexamples and table, which gap an `unproved` reply names, and the count of claims that you missed. Whole exams are run over the wire, compared with a plain model, and audited against the table that they reveal.
+- That src/rules.stet has no slip in it: the checker is also compared with a separate, plain model of all six rules.
 - That the collection is complete and rightly named, and that shuffling changes only the names.
-- Reading commands and wording replies, including the printed counterexamples and table, and the count of claims that you missed.
-- Timeouts, shutdown, and 300 students at once.
+- That a draw uses all 64 bits, can give every group, and seldom repeats a table of size 12. Nothing checks that the draw is exactly even, and its generator isn't a cryptographic one.
+- Blank and overlong lines, timeouts, shutdown, and 300 students at once.
+
+What happens when the server is full is left to the standard listener, and isn't tested here.
