@@ -173,6 +173,18 @@ test "a false claim gets a counterexample" with scenarios {
   })
 }
 
+test "a product among a subgroup's members isn't graded as its factors" with scenarios {
+  with_server(() => {
+    _ = say("ann", "ask a a\nask d a\nask f a\nask b b\nclaim")
+    refusal = "error: name each element by one of the letters in the greeting"
+
+    // The first is true, though {a, f} isn't a subgroup. The second is {f}, and not {b, f}.
+    expect say("ann", `subgroup {f, a, a*a} by 1 2 3`) == refusal
+    expect say("ann", `subgroup {f, b*b} by 3 4`) == refusal
+    expect say("ann", "reveal").ends_with("\nbye: you earned 0 credits")
+  })
+}
+
 test "the checking rules are published" with scenarios {
   with_server(() => {
     reply = say("ann", "rules")
