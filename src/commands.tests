@@ -1,3 +1,8 @@
+import random
+import ./collection
+import ./group { Group }
+import ./names { name }
+
 test "a question may be written in several ways" {
   expect parse(each("ask a f", "ask a*f", "  ASK\tA * F ", "ask a, f")) == :ask(0, 4)
 }
@@ -33,4 +38,72 @@ expect parse([0xff, 0]) fails :unknown_command
 
 test "no line makes the parser panic" (line: List<u8>) {
   _ = parse(line) catch _ { return }
+}
+
+// Writes an element in one of the ways that a textbook might, and says which element that is.
+fn written_element(world: Group, edit rng: random.Rng) -> (Text, Element) {
+  x: Element = rng.below(world.size)
+  y: Element = rng.below(world.size)
+  match rng.below(10) {
+    0..=2 => {
+      sign = ["*", " * ", "", ".", "·"][rng.below(5)]
+      ("{name(x)}{sign}{name(y)}", world.times(x, y))
+    }
+    3 => ("{name(x)}^2", world.times(x, x))
+    4 => ("{name(x)}^-1", inverse(world, x))
+    5 => (
+      "[{name(x)}, {name(y)}]",
+      world.times(inverse(world, world.times(y, x)), world.times(x, y)),
+    )
+    else => (name(x), x)
+  }
+}
+
+fn inverse(world: Group, x: Element) -> Element {
+  for y in 0..world.size {
+    if world.times(x, y) == world.identity { return y }
+  }
+
+  panic("every element has an inverse")
+}
+
+fn written_list(world: Group, edit rng: random.Rng) -> (Text, List<Element>) {
+  members = List.filled_by(rng.between(1, 3), _ => written_element(world, edit rng))
+  ("\{{members.map(member => member.0).join(", ")}}", members.map(member => member.1))
+}
+
+// A set is written as a list, as a coset or as the product of two lists.
+fn written_set(world: Group, edit rng: random.Rng) -> (Text, List<Element>) {
+  (text, members) = written_list(world, edit rng)
+  match rng.below(3) {
+    0 => (text, members)
+    1 => {
+      (factor, x) = written_element(world, edit rng)
+      ("{factor}{text}", members.map(y => world.times(x, y)))
+    }
+    else => {
+      (factor, others) = written_list(world, edit rng)
+      ("{factor}{text}", others.flat_map(x => members.map(y => world.times(x, y))))
+    }
+  }
+}
+
+fn written_statement(world: Group, edit rng: random.Rng) -> (Text, Statement) {
+  (element, x) = written_element(world, edit rng)
+  (set, members) = written_set(world, edit rng)
+  match rng.below(3) {
+    0 => ("identity {element}", :identity(x))
+    1 => ("order {element} 2", :order(x, 2))
+    else => ("subgroup {set}", :subgroup(Set.of(members)))
+  }
+}
+
+test "a claim is read as what it means in algebra, or else refused" (seed: u64) {
+  world = collection.draw(seed).group
+  var rng = random.stream(seed, 1)
+  for _ in 0..20 {
+    (text, meant) = written_statement(world, edit rng)
+    command = parse("{text} by 1") catch _ { continue }
+    expect (text, command) == (text, :defend(meant, [1]))
+  }
 }
