@@ -23,7 +23,8 @@
 - Earlier claims and the products in a counterexample can't be cited.
 - The trivial subgroup and the whole group count as subgroups, and need evidence like any other. A member that's listed twice counts once.
 - Elements are named by letters, leaving out e, i, l and o.
-- Case doesn't matter, `* , { } [ ]` count as spaces, and a claim may begin with the word `claim`.
+- Case doesn't matter, commas count as spaces, and a claim may begin with the word `claim`.
+- A question may be written `ask a*b`, and `{ }` or `[ ]` may go round a subgroup's whole list of members, or round citations. Anywhere else those marks get an error, so a claim can't name an element as a product.
 - A blank line gets no reply. A bad line, or one of more than 1,024 bytes, gets an error, and the exam goes on.
 - A student who is silent for 30 minutes is disconnected. That, a shutdown or a dropped connection ends the exam without the table.
 - When the server is full, a newcomer may take the place of a student who hasn't sent anything yet.

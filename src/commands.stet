@@ -18,14 +18,20 @@ pub type SyntaxError =
   | not_a_citation
   | usage(form: Text)
 
-// Punctuation counts as a space, so that a student may copy the notation of the replies.
-const separators = ascii_set(" \t\r*,\{}[]")
+const separators = ascii_set(" \t\r,")
+
+// A student may copy the notation of the replies. Elsewhere these marks mean other things, as in
+// the member a*b or the coset a{b, c}, so each is a word of its own and is never just dropped.
+const marks: List<Text> = ["*", "\{", "}", "[", "]"]
 
 pub fn parse(line: [u8]) -> Command fails SyntaxError {
-  text = line.utf8_lossy().lower_ascii()
+  var text = line.utf8_lossy().lower_ascii()
+  for mark in marks { text = text.replace(mark, " {mark} ") }
+
   words = text.split_in(separators).filter(word => not word.is_empty())
   match words {
-    ["ask", left, right] => :ask(parse_element(left), parse_element(right))
+    ["ask", left, right] | ["ask", left, "*", right] =>
+      :ask(parse_element(left), parse_element(right))
     ["ask", ..] => fail SyntaxError.usage("ask X Y")
     ["claim"] => :enter_claim_mode
     ["claim", ..] => parse_defense(words[1..])
@@ -38,7 +44,8 @@ pub fn parse(line: [u8]) -> Command fails SyntaxError {
 
 fn parse_defense(words: [Str]) -> Command {
   at = words.find("by") else return :defend(parse_statement(words), [])
-  :defend(parse_statement(words[..at]), words[at + 1..].map(word => parse_citation(word)))
+  citations = words[at + 1..].filter(word => word is not "[" | "]" | "\{" | "}")
+  :defend(parse_statement(words[..at]), citations.map(word => parse_citation(word)))
 }
 
 fn parse_statement(words: [Str]) -> Statement {
@@ -48,10 +55,17 @@ fn parse_statement(words: [Str]) -> Statement {
     ["order", element, order] => :order(parse_element(element), parse_order(order))
     ["order", ..] => fail SyntaxError.usage("order X N by 1 2 ...")
     ["subgroup", ..] => {
-      members = Set.of(words[1..].map(word => parse_element(word)))
+      members = Set.of(without_outer_brackets(words[1..]).map(word => parse_element(word)))
       :subgroup(Members.of(members) else fail SyntaxError.usage("subgroup X Y ... by 1 2 ..."))
     }
     else => fail SyntaxError.unknown_command
+  }
+}
+
+fn without_outer_brackets(words: [Str]) -> [Str] {
+  match words {
+    ["\{", .., "}"] | ["[", .., "]"] => words[1..words.size - 1]
+    else => words
   }
 }
 

@@ -22,6 +22,18 @@ test "sets and citations may be written as the replies write them" {
   expect parse(`subgroup {a, b} by [1], [2]`) == parse("subgroup a b by 1 2")
 }
 
+test "a set or its citations may be put in either kind of bracket, with or without spaces" {
+  line = each(`subgroup{a,b}by[1][2]`, `subgroup [a, b] by [1, 2]`, `subgroup { a b } by {1, 2}`)
+  expect parse(line) == :defend(:subgroup(Set.of([Element(0), 1])), [1, 2])
+}
+
+test "a mark that's out of place is refused" {
+  expect parse(each("ask [a, b]", "ask a*b*", `ask a{b}`)) fails :usage("ask X Y")
+  expect parse("subgroup {each(`a*b`, `a{b}`, `{a}{b}`, `{a, [b, c]}`, `{a, b`)}") fails :not_a_name
+  expect parse("identity a by 1*2") fails :not_a_citation
+  expect parse(each("claim *", `claim {}`)) fails :unknown_command
+}
+
 test "a statement may come with no citations" {
   expect parse(each("identity a", "identity a by")) == :defend(:identity(0), [])
 }
