@@ -11,6 +11,8 @@ const seed = "6"
 const elements = "a b c d f g h j k m n p"
 const students = 300
 
+type Seat { socket: net.Conn, connection: listener.Connection }
+
 // Reads one reply, and returns its lines.
 fn read_reply(edit connection: listener.Connection) -> List<Text> {
   var lines = List<Text>()
@@ -46,19 +48,52 @@ fn sit_exam(port: net.Port) {
   if farewell.count(line => line.contains(" | ")) != 13 { panic("the table isn't whole") }
 }
 
-fn main() {
+// Connects and asks one question. Returns none if the server is full.
+fn take_seat(port: net.Port) -> Seat? {
+  socket = net.connect("127.0.0.1", port)
+  var connection = listener.wrap_outgoing(socket.id(), 60s)
+  if read_reply(edit connection) == ["bye: the server is full"] { return none }
+  _ = say(edit connection, "ask a a", "answer:")
+  Seat { socket, connection }
+}
+
+// One client takes all the seats that it can, and asks for far more than it reads.
+fn outlast_a_flood(port: net.Port) {
+  var class = List.filled_by(10, _ => take_seat(port) else panic("a student had no seat"))
+  var flood = List<Seat>()
+  for _ in 0..300 { flood.push(take_seat(port) else break) }
+
+  for edit seat in flood {
+    // It doesn't matter what becomes of this client.
+    seat.connection.send("rules\n".repeat(10_000)) catch _ {}
+    for edit student in class { _ = say(edit student.connection, "rules", "ok:") }
+  }
+
+  for edit student in class {
+    _ = say(edit student.connection, "reveal", "bye: you earned")
+  }
+}
+
+fn with_server<E>(port: net.Port, variables: List<exec.EnvVar>, trial: fn() fails E) {
   program = Env.get("PROGRAM") else panic("PROGRAM isn't set")
-  port = settings.port("PORT") else panic("PORT isn't set")
   command = exec.any_program(program, ["--listen", "127.0.0.1:{port}", "--seed", seed])
-  :started(server) = exec.start(command, exec.Start { output: :pipe, error: :inherit })
-    else panic("the server didn't start")
+  start = exec.Start { output: :pipe, error: :inherit, settings: variables }
+  :started(server) = exec.start(command, start) else panic("the server didn't start")
   if Exec.stream(server, :output)?.next() is none { panic("the server didn't start") }
 
-  _ = tasks.map_index(students, _ => sit_exam(port))
+  trial()
 
   // On Windows, :term is a kill.
   stopped = exec.stop(server, :term, 10s)
   if stopped is not :exited(0) and Process.system() is not :windows {
     panic("the server didn't stop cleanly")
   }
+}
+
+fn main() {
+  port = settings.port("PORT") else panic("PORT isn't set")
+  with_server(port, [], () => { _ = tasks.map_index(students, _ => sit_exam(port)) })
+
+  little_memory = exec.EnvVar { name: "STET_MEMORY", value: "16M" }
+  with_server(port, [little_memory], () => outlast_a_flood(port))
 }
