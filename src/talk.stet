@@ -17,6 +17,9 @@ pub const options: listener.Options = listener.Options {
   limits: tasks.Limits { cpu: :per_slice(10s), memory: (1 << 20) + 16 * max_line_size },
 }
 
+// The listener seats as many students as it has memory for, so none may take another's share.
+claim options.limits.memory <= options.memory_per_connection
+
 // What the connection does after a line.
 pub type Next = reply(Text) | finish
 
