@@ -15,6 +15,7 @@
 7. Until claim mode, I learn only the group's size and the products that I ask for, unless I end the exam.
 8. Unless the server has a `--seed`, my table is drawn afresh, so one that I've seen doesn't give away the next.
 9. A line that's refused costs me nothing, and never ends my exam.
+10. Nothing that another client sends can end my exam once I've begun it.
 
 ## Other rules
 - A repeated question costs nothing and gets its earlier number, as long as any questions are left.
@@ -27,4 +28,4 @@
 - A question may be written `ask a*b`, and `{ }` or `[ ]` may go round a subgroup's whole list of members, or round citations. Anywhere else those marks get an error, so a claim can't name an element as a product.
 - A blank line gets no reply. A bad line, or one of more than 1,024 bytes, gets an error, and the exam goes on.
 - A student who is silent for 30 minutes is disconnected. That, a shutdown or a dropped connection ends the exam without the table.
-- When the server is full, a newcomer may take the place of a student who hasn't sent anything yet.
+- The server seats one student for each 512 KB of its memory, if it has the file descriptors. When it's full, a newcomer may take the place of a student who hasn't sent anything yet, and is otherwise told that it's full.

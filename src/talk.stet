@@ -10,11 +10,15 @@ import ./replies
 const max_line_size = 1024
 const line_too_long: Text = "error: a line may have at most {max_line_size} bytes"
 
+// About twice what an exam holds at most, which is when its longest lines arrive many at a time.
+const memory_per_exam = 256 << 10
+
 pub const options: listener.Options = listener.Options {
   idle_timeout: 30m,  // A student needs time to think.
   shutdown_timeout: 4s,
   files_per_connection: 0,
-  limits: tasks.Limits { cpu: :per_slice(10s), memory: (1 << 20) + 16 * max_line_size },
+  memory_per_connection: memory_per_exam,
+  limits: tasks.Limits { cpu: :per_slice(10s), memory: memory_per_exam },
 }
 
 // The listener seats as many students as it has memory for, so none may take another's share.
@@ -60,7 +64,11 @@ pub fn handle_connection(edit connection: listener.Connection, hidden: NamedGrou
   }
 }
 
-fn send_line(edit connection: listener.Connection, text: Str) { connection.send("{text}\n") }
+// Sends at once, so that replies don't pile up in the exam's memory.
+fn send_line(edit connection: listener.Connection, text: Str) {
+  connection.send("{text}\n")
+  connection.flush()
+}
 
 // Skips blank and overlong lines. No slip closes the connection, since that would lose the exam.
 fn next_line(edit connection: listener.Connection) -> List<u8> {

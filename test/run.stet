@@ -48,6 +48,22 @@ fn sit_exam(port: net.Port) {
   if farewell.count(line => line.contains(" | ")) != 13 { panic("the table isn't whole") }
 }
 
+// The lines that take the most memory to read, sent many at a time.
+fn send_heaviest_lines(port: net.Port) {
+  var student = take_seat(port) else panic("a student had no seat")
+  _ = say(edit student.connection, "claim", "ok:")
+  for line in [
+    "*".repeat(1024),
+    "identity a by " + "[]".repeat(505),
+    "subgroup" + " a".repeat(508),
+  ] {
+    student.connection.send("{line}\n".repeat(200))
+    for _ in 0..200 { _ = read_reply(edit student.connection) }
+  }
+
+  _ = say(edit student.connection, "reveal", "bye: you earned")
+}
+
 // Connects and asks one question. Returns none if the server is full.
 fn take_seat(port: net.Port) -> Seat? {
   socket = net.connect("127.0.0.1", port)
@@ -62,6 +78,9 @@ fn outlast_a_flood(port: net.Port) {
   var class = List.filled_by(10, _ => take_seat(port) else panic("a student had no seat"))
   var flood = List<Seat>()
   for _ in 0..300 { flood.push(take_seat(port) else break) }
+
+  // Half of the memory is for seats, at 256 KB each.
+  if class.size + flood.size != 32 { panic("{flood.size} more were seated") }
 
   for edit seat in flood {
     // It doesn't matter what becomes of this client.
@@ -92,7 +111,10 @@ fn with_server<E>(port: net.Port, variables: List<exec.EnvVar>, trial: fn() fail
 
 fn main() {
   port = settings.port("PORT") else panic("PORT isn't set")
-  with_server(port, [], () => { _ = tasks.map_index(students, _ => sit_exam(port)) })
+  with_server(port, [], () => {
+    _ = tasks.map_index(students, _ => sit_exam(port))
+    send_heaviest_lines(port)
+  })
 
   little_memory = exec.EnvVar { name: "STET_MEMORY", value: "16M" }
   with_server(port, [little_memory], () => outlast_a_flood(port))
