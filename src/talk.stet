@@ -99,6 +99,15 @@ pub fn respond(edit sitting: Exam, line: [u8]) -> Next fails nothing {
     or (commands.parse(line) returns :defend(claimed, _)
       and sitting.credited == old sitting.credited + [claimed])
 
+  // A question costs no more than the answer that it adds, and only `claim` gives up the rest.
+  claim if commands.parse(line) returns :enter_claim_mode {
+    sitting.is_in_claim_mode()
+  } else {
+    sitting.answers.size <= old sitting.answers.size + 1
+      and sitting.questions_left() + sitting.answers.size
+        == old sitting.questions_left() + old sitting.answers.size
+  }
+
   // A question or a claim reaches the exam as it was read, and the reply words the exam's answer.
   claim if commands.parse(line) returns :ask(left, right) { Exam.ask(_, left, right) called }
   claim if commands.parse(line) returns :defend(claimed, citations) {
