@@ -12,10 +12,13 @@ spec fn look_alike(first: Exam, second: Exam) -> Bool {
     and first.questions_left() == second.questions_left()
 }
 
-// Whether a student may tell the two tables apart by this command.
+// Whether a student may tell the two tables apart by this command, which has to be a claim that's
+// graded or a question that they answer differently.
 spec fn may_tell_apart(first: Exam, second: Exam, command: Command?) -> Bool {
   if first.questions_left() == 0 {
-    command is some(:defend(_, _))
+    command is some(:defend(claimed, citations))
+      and claimed.is_about(first.table())
+      and citations.all(n => 1 <= n <= first.answers.size)
   } else {
     command is some(:ask(left, right))
       and first.table().has(left)
