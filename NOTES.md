@@ -4,6 +4,10 @@
 - SPEC.md doesn't say what the checking rules are. Ours reason from cancellation, inverses and associativity, and never from the number of elements. So a sound argument by Lagrange's theorem, or by elimination in a row of the table, earns no credit. Should it?
 - SPEC.md doesn't say whether a student may go back to asking after claim mode begins. Here they can't, because verdicts and counterexamples give away more of the table.
 - SPEC.md names no accounts or grade book, so an exam lasts for one connection and nothing is saved.
+- SPEC.md says that the server finally reveals the table. Here it does so only on `reveal` or `quit`, so a student who is timed out, or caught by a shutdown, sees neither the table nor their total. Should those goodbyes show them?
+- SPEC.md sets no limit on an exam's length or on one client's connections. So a client on the local network can take every seat, and keep each with a blank line every half hour. A limit for each address would stop that, but also a class that shares one address. Is one wanted?
+- With `--seed`, a student can reveal the table on one connection, and then choose the best questions on another. If credits are to count for a grade, should `--seed` hold the table back?
+- SPEC.md doesn't say how a line ends. Here a last line without its newline is ignored, since it may have been cut short. So a file of commands that's piped in loses its last one, unless it ends with a newline. Should that line be run?
 
 ## Rules that must always hold
 1. What's hidden really is a group.
@@ -27,5 +31,6 @@
 - Case doesn't matter, commas count as spaces, and a claim may begin with the word `claim`.
 - A question may be written `ask a*b`, and `{ }` or `[ ]` may go round a subgroup's whole list of members, or round citations. Anywhere else those marks get an error, so a claim can't name an element as a product.
 - A blank line gets no reply. A bad line, or one of more than 1,024 bytes, gets an error, and the exam goes on.
+- A connection whose first line is an HTTP request is closed, since a web page could have sent it.
 - A student who is silent for 30 minutes is disconnected. That, a shutdown or a dropped connection ends the exam without the table.
-- The server seats one student for each 512 KB of its memory, if it has the file descriptors. When it's full, a newcomer may take the place of a student who hasn't sent anything yet, and is otherwise told that it's full.
+- The server seats one student for each 512 KB of its memory, if it has the file descriptors. When it's full, a newcomer may take the place of a student who hasn't sent a whole line yet, and is otherwise told that it's full.

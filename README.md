@@ -65,6 +65,8 @@ The hidden group is one of the 18 that have 4, 6, 8, 9, 10 or 12 elements. You g
 
 A claim is `proved` if the cited answers establish it under the rules, `unproved` if it's true but they don't, and otherwise `false`, with a counterexample.
 
+End each command with a newline. In a claim, name each element by its letter, and not as a product.
+
 Each reply ends with its only unindented line, which begins with `ready:`, `answer:`, `ok:`, `proved:`, `unproved:`, `false:`, `error:` or `bye:`.
 
 ## What's proved, and what isn't
@@ -94,7 +96,7 @@ The connection:
 - "The published rules" means [src/rules.stet](src/rules.stet), which restates [the text that students see](src/rules.txt). Only a reader can check that the two say the same thing.
 - The proof of secrecy is about what replies say. It doesn't cover how long they take, or the goodbye after a timeout or a shutdown. A verdict does give away more of the table, which is why there's no way back from claim mode.
 - A fresh table needn't be a new one. There are only 16 tables of size 4, so those come round often. With `--seed`, a student can reveal the table on one connection and use it on another, though credit still needs evidence.
-- A connection can still be stopped by its limits on memory and processor time. Those aren't proved to be enough.
+- A connection can still be stopped by its limits on memory and processor time. Those are only tested to be enough.
 
 ### Checked at run time
 That what's hidden is a group: each generated table is checked against the axioms before its exam starts, and one that failed would never be used.
@@ -105,5 +107,6 @@ That what's hidden is a group: each generated table is checked against the axiom
 - That the collection is complete and rightly named, and that shuffling changes only the names.
 - That a draw uses all 64 bits, can give every group, and seldom repeats a table of size 12. Nothing checks that the draw is exactly even, and its generator isn't a cryptographic one.
 - Blank and overlong lines, timeouts, shutdown, and 300 students at once.
+- That a full server turns newcomers away, and that one client's flood of commands doesn't end other students' exams.
 
-What happens when the server is full is left to the standard listener, and isn't tested here.
+Which silent student gives way to a newcomer at a full server is left to the standard listener, and isn't tested here.
