@@ -20,6 +20,20 @@ fn with_server(scenario: fn()) {
   scenarios.run(main, settings: ["--listen", "127.0.0.1:8090", "--seed", "28"], scenario)
 }
 
+// How that table is shown at the end.
+const d3_table = """
+    It was the dihedral group D3, the symmetries of a regular 3-gon.
+    Row x, column y holds x*y.
+    * | a b c d f g
+    --+------------
+    a | d g b f a c
+    b | c f a g b d
+    c | g d f b c a
+    d | f c g a d b
+    f | a b c d f g
+    g | b a d c g f
+  """
+
 fn with_unseeded_server(scenario: fn()) {
   scenarios.run(main, settings: ["--listen", "127.0.0.1:8090"], scenario)
 }
@@ -201,16 +215,7 @@ test "the exam ends with the whole table, and no claim is heard after it" with s
     reply = write_bytes("ann", "{ending}\nidentity f by 1\n", 1s)
     expect reply.is_closed()
     expect reply.bytes().utf8_lossy().trim_end() == """
-        It was the dihedral group D3, the symmetries of a regular 3-gon.
-        Row x, column y holds x*y.
-        * | a b c d f g
-        --+------------
-        a | d g b f a c
-        b | c f a g b d
-        c | g d f b c a
-        d | f c g a d b
-        f | a b c d f g
-        g | b a d c g f
+      {d3_table}
         You proved that b has order 2.
         Your answers could have proved 4 more claims, such as: \{b, f} is a subgroup.
       bye: you earned 1 credit
@@ -230,25 +235,57 @@ test "students who sit at once can cite only their own answers" with scenarios {
   })
 }
 
-test "a student may think for half an hour" with scenarios {
+test "a student may think for half an hour, and is then shown the table" with scenarios {
   with_server(() => {
     _ = receive("ann")
     wait(29m)
-    expect say("ann", "ask a a").starts_with("answer: [1]")
+    expect say("ann", "ask b b").starts_with("answer: [1]")
     wait(31m)
-    expect receive("ann") == "bye: you were silent for too long\n"
+    expect receive("ann")
+      == "  You were silent for too long.\n{d3_table}\nbye: you earned 0 credits\n"
   })
 }
 
-test "a shutdown doesn't wait for a student who is thinking" with scenarios {
+test "a shutdown shows a student the table and the total, without waiting for them" with scenarios {
   with_server(() => {
-    _ = say("ann", "ask a a")
+    _ = say("ann", "ask b b\nask f a\nclaim\nidentity f by 2\norder b 2 by 1 2")
     since = checkpoint()
     send_sigterm()
     expect since.exit_codes() == [0]
     elapsed_ms = checkpoint().at - since.at
     expect elapsed_ms < 1000
-    expect receive("ann") == "bye: the server is shutting down\n"
+    expect receive("ann") == """
+        The server is shutting down.
+      {d3_table}
+        You proved that f is the identity.
+        You proved that b has order 2.
+        Your answers could have proved 3 more claims, such as: \{b, f} is a subgroup.
+      bye: you earned 2 credits
+
+      """
+  })
+}
+
+test "a connection that hasn't sent a whole line is told goodbye, without the table"
+    with scenarios {
+  sent = each("", "reveal", "x".repeat(3000))
+  with_server(() => {
+    _ = write_bytes("ann", sent, 1s)
+    wait(31m)
+    expect receive("ann") == "bye: you were silent for too long\n"
+
+    _ = write_bytes("bo", sent, 1s)
+    send_sigterm()
+    expect receive("bo") == "bye: the server is shutting down\n"
+  })
+}
+
+test "an HTTP request gets nothing after the greeting" with scenarios {
+  path = "a".repeat(each(0, 3000))
+  with_server(() => {
+    _ = receive("page")
+    reply = write_bytes("page", "GET /{path} HTTP/1.1\r\n\r\nreveal\n", 1s)
+    expect reply.is_closed() and reply.bytes().is_empty()
   })
 }
 

@@ -93,6 +93,26 @@ fn outlast_a_flood(port: net.Port) {
   }
 }
 
+// A teacher stops the server while a whole class is thinking.
+fn end_a_class(port: net.Port) {
+  var class = List<Seat>(), farewell = List<Text>()
+  with_server(port, [], () => {
+    class = List.filled_by(students, _ => take_seat(port) else panic("a student had no seat"))
+    var first_to_leave = take_seat(port) else panic("a student had no seat")
+    farewell = say(edit first_to_leave.connection, "reveal", "bye: you earned 0 credits")
+  })
+
+  for edit student in class {
+    ending = read_reply(edit student.connection)
+    if ending[0] != "  The server is shutting down." or ending[1..] != farewell {
+      panic("a shutdown sent {ending}")
+    }
+
+    // This fails if the connection was reset, which can lose what a client has yet to read.
+    if student.socket.next() is not none { panic("something followed the total") }
+  }
+}
+
 fn with_server<E>(port: net.Port, variables: List<exec.EnvVar>, trial: fn() fails E) {
   program = Env.get("PROGRAM") else panic("PROGRAM isn't set")
   command = exec.any_program(program, ["--listen", "127.0.0.1:{port}", "--seed", seed])
@@ -118,4 +138,6 @@ fn main() {
 
   little_memory = exec.EnvVar { name: "STET_MEMORY", value: "16M" }
   with_server(port, [little_memory], () => outlast_a_flood(port))
+
+  if Process.system() is not :windows { end_a_class(port) }
 }
