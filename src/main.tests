@@ -1,4 +1,5 @@
 // These tests run the real main on a simulated network and clock.
+import net
 import random
 import tasks
 import server/scenarios { checkpoint, send_sigterm, wait, write_bytes }
@@ -286,6 +287,79 @@ test "an HTTP request gets nothing after the greeting" with scenarios {
     _ = receive("page")
     reply = write_bytes("page", "GET /{path} HTTP/1.1\r\n\r\nreveal\n", 1s)
     expect reply.is_closed() and reply.bytes().is_empty()
+  })
+}
+
+// The ways that an exam can end without the student's word.
+table Interruption | notice: Str {
+  shutdown         | "  The server is shutting down.\n"
+  silence          | "  You were silent for too long.\n"
+}
+
+// Fails if the connection is reset, which can lose what a client has yet to read.
+fn read_to_the_end(socket: net.Conn) -> Text {
+  var received = List<u8>()
+  while socket.next() is some(bytes) { received += bytes }
+
+  received.utf8_lossy()
+}
+
+// The lines of an exam that earns three credits and is then ended, among slips of every kind.
+fn untidy_exam(edit rng: random.Rng) -> List<Text> {
+  questions: List<Text> = ["ask b b", "ask f a", "claim"]
+  claims: List<Text> = ["identity f by 2", "order b 2 by 1 2", "subgroup b f by 1 2"]
+  var lines = questions + claims + ["reveal", "ask a a"]
+  slips: List<Text> = ["", " \t", "help", "aks a b", "order a 6", "ask a a"]
+  for _ in 0..rng.below(5) {
+    width = [0, 0, 1024, 1025, 20_000][rng.below(5)]
+    slip = slips[rng.below(slips.size)]
+    padded = if rng.chance(0.5) { slip.pad_start(width) } else { slip.pad_end(width) }
+    lines.insert(rng.below(lines.size), padded)
+  }
+
+  lines
+}
+
+// Sends the text in pieces, which needn't end where its lines do.
+fn dribble(socket: net.Conn, text: Str, edit rng: random.Rng) {
+  var sent = 0
+  while sent < text.size {
+    size = rng.between(1, text.size - sent)
+    _ = Net.write(socket, text.bytes[sent..sent + size])
+    sent += size
+    wait(10ms)
+  }
+}
+
+test "however an exam is interrupted, it ends as reveal would have ended it" (
+  interruption: Interruption,
+  seed: u64,
+) with scenarios {
+  var rng = random.stream(seed, 1)
+  lines = untidy_exam(edit rng)
+  count = rng.between(1, lines.size - 1)
+  newline = if rng.chance(0.5) { "\n" } else { "\r\n" }
+  whole_lines = lines[..count].join(newline) + newline
+  next = lines[count]
+  unfinished = next.first_bytes([0, rng.below(next.size + 1), next.size][rng.below(3)])
+
+  with_server(() => {
+    twin = net.connect("127.0.0.1", 8090)
+    twin.add(whole_lines + "reveal\n")
+    var expected = read_to_the_end(twin)
+    if not lines[..count].has("reveal") {
+      expected = expected.replace(d3_table, interruption.notice + d3_table)
+    }
+
+    ann = net.connect("127.0.0.1", 8090)
+    dribble(ann, whole_lines + unfinished, edit rng)
+    match interruption {
+      :shutdown => send_sigterm()
+      :silence => wait(31m, jumps: 4)
+    }
+
+    expect read_to_the_end(ann) == expected
+    expect expected.count(d3_table) == 1
   })
 }
 

@@ -47,6 +47,14 @@ pub fn handle_connection(edit connection: listener.Connection, hidden: NamedGrou
     last respond returned :finish and results.revealed == hidden.group and title == hidden.title
   }
 
+  // An exam that has begun is never left without its table, unless the student can't be reached.
+  claim if fails :draining | :idle { not has_sent_a_whole_line() or send_line failed _ }
+  claim if succeeds {
+    last replies.farewell returned farewell
+      and last send_line(_, text) returned _
+      and text.ends_with(farewell)
+  }
+
   claim never uses network except [
     send_line,
     listener.Connection.read_line,
@@ -62,6 +70,10 @@ pub fn handle_connection(edit connection: listener.Connection, hidden: NamedGrou
       :finish => return send_line(edit connection, replies.farewell(sitting.finish(), hidden.title))
     }
   }
+}
+
+spec fn has_sent_a_whole_line() -> Bool {
+  listener.Connection.read_line returned _ or listener.Connection.skip_line returned _
 }
 
 // Sends at once, so that replies don't pile up in the exam's memory.
