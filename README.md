@@ -65,6 +65,13 @@ The hidden group is one of the 18 that have 4, 6, 8, 9, 10 or 12 elements. You g
 
 A claim is `proved` if the cited answers establish it under the rules, `unproved` if it's true but they don't, and otherwise `false`, with a counterexample.
 
+Once you've sent a whole line, an exam that ends in one of these ways gets the reply that `reveal` would have got, with an indented line in front of it. The connection then closes.
+
+| What ends it | The line in front |
+|-|-|
+| A shutdown, as by SIGTERM | `The server is shutting down.` |
+| 30 minutes of silence | `You were silent for too long.` |
+
 End each command with a newline. In a claim, name each element by its letter, and not as a product.
 
 Each reply ends with its only unindented line, which begins with `ready:`, `answer:`, `ok:`, `proved:`, `unproved:`, `false:`, `error:` or `bye:`.

@@ -86,15 +86,18 @@ test "without a seed, a revealed table doesn't come round again" with scenarios 
   expect Set.of(tables).size == tables.size
 }
 
-// Everything that a student is sent in an exam with this seed, a reply at a time.
+// Everything that a student is sent before the table, in an exam with this seed, a reply at a time.
 fn transcript(seed: Int, lines: [Text]) -> List<Text> {
   var replies = List<Text>()
   scenarios.run(main, settings: ["--listen", "127.0.0.1:8090", "--seed", "{seed}"], () => {
     replies.push(receive("ann"))
     for line in lines { replies.push(say("ann", line)) }
 
-    wait(31m)
+    // Silence gives nothing away until it ends the exam.
+    wait(29m)
     replies.push(receive("ann"))
+    wait(2m)
+    replies.push(copy receive("ann").cut_text("  It was ").0)
   })
 
   replies
@@ -134,6 +137,22 @@ test "repeats and slips cost no question" with scenarios {
     expect say("ann", "aks a b") == "error: unknown command, try help"
     expect say("ann", "ask a b".pad_end(1025)) == "error: a line may have at most 1024 bytes"
     expect say("ann", "\n \r\nask b b\r") == first
+  })
+}
+
+test "a line may have 1,024 bytes, whether it's the first or not" with scenarios {
+  line_end = each("", "\r")
+  with_server(() => {
+    longest = "ask b b".pad_end(1024) + line_end
+    refusal = "error: a line may have at most 1024 bytes"
+    _ = receive("ann")
+    _ = receive("bo")
+    for _ in 0..2 {
+      expect say("ann", longest) == "answer: [1] b*b = f (7 questions left)"
+      expect say("bo", " " + longest) == refusal
+    }
+
+    expect say("ann", "ask b b".pad_end(1024) + "\rb" + line_end) == refusal
   })
 }
 

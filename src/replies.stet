@@ -5,6 +5,7 @@ import ./counterexample { Counterexample, Powers }
 import ./evidence { Gap }
 import ./exam { Answer, Exam, Refusal, Verdict }
 import ./group { Element, Group, Product }
+import ./input { Ending }
 import ./names { name }
 import ./report { Report }
 import ./statement { Statement }
@@ -114,6 +115,16 @@ pub fn farewell(results: Report, title: Str) -> Text {
   }
 
   reply(lines, "bye: you earned {results.credited.size.with_noun("credit", "credits")}")
+}
+
+// Says why an exam is over, in front of the reply that `reveal` would have got.
+pub fn with_notice(ending: Ending, last_reply: Str) -> Text {
+  notice = match ending {
+    :shutdown => "  The server is shutting down.\n"
+    :silence => "  You were silent for too long.\n"
+  }
+
+  notice + last_reply
 }
 
 fn multiplication_table(revealed: Group) -> List<Text> {

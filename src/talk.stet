@@ -5,13 +5,16 @@ import server/listener
 import ./collection { NamedGroup }
 import ./commands
 import ./exam { Exam }
+import ./input
 import ./replies
 
-const max_line_size = 1024
-const line_too_long: Text = "error: a line may have at most {max_line_size} bytes"
+const line_too_long: Text = "error: a line may have at most {input.max_line_size} bytes"
 
 // About twice what an exam holds at most, which is when its longest lines arrive many at a time.
 const memory_per_exam = 256 << 10
+
+// The listener keeps the last 0.6 s of a shutdown for last messages.
+const last_reply_timeout = 400ms
 
 pub const options: listener.Options = listener.Options {
   idle_timeout: 30m,  // A student needs time to think.
@@ -30,21 +33,31 @@ pub type Next = reply(Text) | finish
 pub fn handle_connection(edit connection: listener.Connection, hidden: NamedGroup) {
   // There's one exam, on the hidden group, and only the student's own lines act on it.
   claim before Exam.new(group) { group == hidden.group and Exam.new never called }
-  claim before respond(_, line) { last next_line returned line }
+  claim before respond(_, line) { last input.Reader.next returned :line(read) and line == read }
   claim never uses Exam.ask except [respond]
   claim never uses Exam.defend except [respond]
   claim never uses Exam.enter_claim_mode except [respond]
 
-  // The student is sent only what secrecy.stet covers, until they end the exam.
+  // The student is sent only what secrecy.stet covers, until the exam ends.
   claim before send_line(_, text) {
     text == line_too_long
       or (last replies.greeting returned greeting and text == greeting)
       or (last respond returned :reply(reply) and text == reply)
       or (last replies.farewell returned farewell and text == farewell)
+      or (last replies.with_notice returned ending and text == ending)
   }
 
   claim before replies.farewell(results, title) {
-    last respond returned :finish and results.revealed == hidden.group and title == hidden.title
+    (last respond returned :finish or last input.Reader.next returned :end(_))
+      and results.revealed == hidden.group
+      and title == hidden.title
+  }
+
+  claim before replies.with_notice(ending, farewell) {
+    last input.Reader.next returned :end(found)
+      and ending == found
+      and last replies.farewell returned worded
+      and farewell == worded
   }
 
   // An exam that has begun is never left without its table, unless the student can't be reached.
@@ -59,15 +72,28 @@ pub fn handle_connection(edit connection: listener.Connection, hidden: NamedGrou
     send_line,
     listener.Connection.read_line,
     listener.Connection.skip_line,
+    listener.Connection.fill_buffer,
   ]
 
-  var sitting = Exam(hidden.group)
+  var sitting = Exam(hidden.group), reader = input.Reader()
   send_line(edit connection, replies.greeting(sitting))
+
+  // No slip closes the connection, since that would lose the exam.
   loop {
-    line = next_line(edit connection)
-    match respond(edit sitting, line) {
-      :reply(text) => send_line(edit connection, text)
-      :finish => return send_line(edit connection, replies.farewell(sitting.finish(), hidden.title))
+    invariant if has_sent_a_whole_line() { reader.has_begun }
+
+    match reader.next(edit connection) {
+      :blank => {}
+      :too_long => send_line(edit connection, line_too_long)
+      :line(line) => match respond(edit sitting, line) {
+        :reply(text) => send_line(edit connection, text)
+        :finish =>
+          return send_last(edit connection, replies.farewell(sitting.finish(), hidden.title))
+      }
+      :end(ending) => {
+        farewell = replies.farewell(sitting.finish(), hidden.title)
+        return send_last(edit connection, replies.with_notice(ending, farewell))
+      }
     }
   }
 }
@@ -82,18 +108,15 @@ fn send_line(edit connection: listener.Connection, text: Str) {
   connection.flush()
 }
 
-// Skips blank and overlong lines. No slip closes the connection, since that would lose the exam.
-fn next_line(edit connection: listener.Connection) -> List<u8> {
-  loop {
-    connection.mark_idle()  // A shutdown doesn't wait for a connection that is between requests.
-    line = connection.read_line(max_line_size) catch :too_long {
-      connection.skip_line()
-      send_line(edit connection, line_too_long)
-      continue
-    }
-
-    if not line.trim().is_empty() { return line }
+// A shutdown cancels a connection that's waiting for a line, which would stop it from sending.
+fn send_last(edit connection: listener.Connection, text: Str) {
+  if tasks.is_canceled() {
+    tasks.uncanceled(last_reply_timeout, () => send_line(edit connection, text))
+  } else {
+    send_line(edit connection, text)
   }
+
+  connection.mark_idle()  // Or a canceled connection would be reset, as if its reply were partial.
 }
 
 // Runs one line against the exam.
@@ -161,6 +184,7 @@ fn run_command(edit sitting: Exam, command: commands.Command) -> Next {
 }
 
 // The listener calls this whenever a connection ends, unless handle_connection returned normally.
+// So these goodbyes are for a connection whose exam hasn't begun.
 pub fn send_goodbye(socket: net.Conn, reason: listener.EndReason) {
   match reason {
     :full => _ = Net.write(socket, "bye: the server is full\n")

@@ -1,0 +1,63 @@
+// Reads a student's lines, and notices when no more will come. It never sees the exam.
+import server/listener
+
+pub const max_line_size = 1024
+
+// What ends an exam, apart from the student's own word.
+pub type Ending = shutdown | silence
+
+pub type Input = line(List<u8>) | blank | too_long | end(Ending)
+
+// An exam begins with the first whole line.
+pub type Reader { pub readonly has_begun: Bool = false }
+
+pub fn Reader.new() -> Reader { Reader {} }
+
+// Fails if the connection is broken, or ends before its exam has begun.
+pub fn Reader.next(edit self, edit connection: listener.Connection) -> Input {
+  if @has_begun { return later_line(edit connection) }
+  first = first_line(edit connection)
+  @has_begun = true
+  first
+}
+
+// Part of a first line stays with the listener, which may then give the seat to a newcomer.
+fn first_line(edit connection: listener.Connection) -> Input {
+  connection.mark_idle()  // A shutdown doesn't wait for a connection that is between requests.
+  line = connection.read_line(max_line_size) catch :too_long {
+    connection.skip_line()
+    return :too_long
+  }
+
+  classify(line)
+}
+
+// This gathers the line itself, so that the connection is always between requests as it waits. In
+// the middle of read_line, it would only hear of a shutdown when there's too little time left for
+// every table, and nothing can be sent after a skip_line that fails.
+fn later_line(edit connection: listener.Connection) -> Input {
+  var line = List<u8>()
+  loop {
+    (piece, rest) = connection.buffered().cut('\n')
+    is_whole = rest is not none
+
+    // One more byte may be a CR, and a second shows that the line is too long.
+    line.extend(piece.first_items(max_line_size + 2 - line.size))
+    connection.skip(if is_whole { piece.size + 1 } else { piece.size })
+    if is_whole { return classify(line.strip_suffix("\r") else line) }
+
+    connection.mark_idle()
+    connection.fill_buffer() catch reason {
+      match reason {
+        :draining => return :end(:shutdown)
+        :idle => return :end(:silence)
+        :closed | :aborted | :full | :too_long | :stopped(_) => fail reason
+      }
+    }
+  }
+}
+
+fn classify(line: [u8]) -> Input {
+  if line.size > max_line_size { return :too_long }
+  if line.trim().is_empty() { :blank } else { :line(line) }
+}
