@@ -309,18 +309,73 @@ test "an HTTP request gets nothing after the greeting" with scenarios {
   })
 }
 
-// The ways that an exam can end without the student's word.
-table Interruption | notice: Str {
-  shutdown         | "  The server is shutting down.\n"
-  silence          | "  You were silent for too long.\n"
-}
-
 // Fails if the connection is reset, which can lose what a client has yet to read.
 fn read_to_the_end(socket: net.Conn) -> Text {
   var received = List<u8>()
   while socket.next() is some(bytes) { received += bytes }
 
   received.utf8_lossy()
+}
+
+// Sends the text, closes the sending side, and returns all that comes after the greeting.
+fn pipe_in(text: Str) -> Text {
+  socket = net.connect("127.0.0.1", 8090)
+  socket.add(text)
+  Net.shutdown(socket)
+  copy read_to_the_end(socket).cut_text(" about a b c d f g\n").1 else panic("no greeting")
+}
+
+test "the end of the input shows the table and the total" with scenarios {
+  blank_tail = each("", " \r", " ".repeat(3000))
+  with_server(() => {
+    expect pipe_in("ask b b\nask f a\nclaim\nidentity f by 2\n" + blank_tail) == """
+      answer: [1] b*b = f (7 questions left)
+      answer: [2] f*a = a (6 questions left)
+      ok: in claim mode, name an identity, an order or a subgroup
+      proved: f is the identity (1 credit)
+        Your input ended.
+      {d3_table}
+        You proved that f is the identity.
+        Your answers could have proved 4 more claims, such as: \{b, f} is a subgroup.
+      bye: you earned 1 credit
+
+      """
+  })
+}
+
+test "a last line without its newline isn't run, and the student is told so" with scenarios {
+  proof_line = "identity f by 2"
+  last_line = each(proof_line, "reveal", proof_line.pad_end(3000), proof_line.pad_start(3000))
+  with_server(() => {
+    expect pipe_in("ask b b\nask f a\nclaim\n" + last_line) == """
+      answer: [1] b*b = f (7 questions left)
+      answer: [2] f*a = a (6 questions left)
+      ok: in claim mode, name an identity, an order or a subgroup
+      error: your last line had no newline, so it wasn't run
+        Your input ended.
+      {d3_table}
+        Your answers could have proved 5 more claims, such as: \{b, f} is a subgroup.
+      bye: you earned 0 credits
+
+      """
+  })
+}
+
+test "input that goes on after reveal gets no answer, and no second table" with scenarios {
+  with_server(() => {
+    expect pipe_in("ask b b\nreveal\nask a a\n")
+      == "answer: [1] b*b = f (7 questions left)\n{d3_table}\nbye: you earned 0 credits\n"
+  })
+}
+
+test "input that ends before a whole line gets nothing" with scenarios {
+  with_server(() => { expect pipe_in(each("", "reveal", "x".repeat(3000))) == "" })
+}
+
+// The ways that an exam can end without the student's word.
+table Interruption | notice: Str {
+  shutdown         | "  The server is shutting down.\n"
+  silence          | "  You were silent for too long.\n"
 }
 
 // The lines of an exam that earns three credits and is then ended, among slips of every kind.
