@@ -376,6 +376,7 @@ test "input that ends before a whole line gets nothing" with scenarios {
 table Interruption | notice: Str {
   shutdown         | "  The server is shutting down.\n"
   silence          | "  You were silent for too long.\n"
+  end_of_input     | "  Your input ended.\n"
 }
 
 // The lines of an exam that earns three credits and is then ended, among slips of every kind.
@@ -416,20 +417,23 @@ test "however an exam is interrupted, it ends as reveal would have ended it" (
   whole_lines = lines[..count].join(newline) + newline
   next = lines[count]
   unfinished = next.first_bytes([0, rng.below(next.size + 1), next.size][rng.below(3)])
+  var notice = copy interruption.notice
+  if interruption is :end_of_input and not unfinished.is_blank() {
+    notice = "error: your last line had no newline, so it wasn't run\n" + notice
+  }
 
   with_server(() => {
     twin = net.connect("127.0.0.1", 8090)
     twin.add(whole_lines + "reveal\n")
     var expected = read_to_the_end(twin)
-    if not lines[..count].has("reveal") {
-      expected = expected.replace(d3_table, interruption.notice + d3_table)
-    }
+    if not lines[..count].has("reveal") { expected = expected.replace(d3_table, notice + d3_table) }
 
     ann = net.connect("127.0.0.1", 8090)
     dribble(ann, whole_lines + unfinished, edit rng)
     match interruption {
       :shutdown => send_sigterm()
       :silence => wait(31m, jumps: 4)
+      :end_of_input => Net.shutdown(ann)
     }
 
     expect read_to_the_end(ann) == expected

@@ -61,7 +61,7 @@ pub fn handle_connection(edit connection: listener.Connection, hidden: NamedGrou
   }
 
   // An exam that has begun is never left without its table, unless the student can't be reached.
-  claim if fails :draining | :idle { not has_sent_a_whole_line() or send_line failed _ }
+  claim if fails :draining | :idle | :closed { not has_sent_a_whole_line() or send_line failed _ }
   claim if succeeds {
     last replies.farewell returned farewell
       and last send_line(_, text) returned _
