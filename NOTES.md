@@ -6,7 +6,6 @@
 - SPEC.md names no accounts or grade book, so an exam lasts for one connection and nothing is saved.
 - SPEC.md sets no limit on an exam's length or on one client's connections. So a client on the local network can take every seat, and keep each with a blank line every half hour. A limit for each address would stop that, but also a class that shares one address. Is one wanted?
 - With `--seed`, a student can reveal the table on one connection, and then choose the best questions on another. If credits are to count for a grade, should `--seed` hold the table back?
-- SPEC.md doesn't say how a line ends. Here a last line without its newline is ignored, since it may have been cut short. So a file of commands that's piped in loses its last one, unless it ends with a newline. Should that line be run?
 
 ## Rules that must always hold
 1. What's hidden really is a group.
@@ -19,8 +18,9 @@
 8. Unless the server has a `--seed`, my table is drawn afresh, so one that I've seen doesn't give away the next.
 9. A line that's refused costs me nothing, and never ends my exam.
 10. Nothing that another client sends can end my exam once I've begun it.
-11. Once I've begun an exam, and so long as I'm still reading, a shutdown or my silence shows me the table that my answers came from and my true total, just once.
+11. Once I've begun an exam, and so long as I'm still reading, a shutdown, my silence or the end of my input shows me the table that my answers came from and my true total, just once.
 12. Once the table has been shown, no line of mine is run.
+13. A line without its newline never spends a question or earns a credit.
 
 ## Other rules
 - A repeated question costs nothing and gets its earlier number, as long as any questions are left.
@@ -33,6 +33,7 @@
 - A question may be written `ask a*b`, and `{ }` or `[ ]` may go round a subgroup's whole list of members, or round citations. Anywhere else those marks get an error, so a claim can't name an element as a product.
 - A blank line gets no reply. A bad line, or one of more than 1,024 bytes, gets an error, and the exam goes on.
 - A connection whose first line is an HTTP request is closed, since a web page could have sent it.
-- An exam begins with the first whole line, even a blank or overlong one. Until then, 30 minutes of silence or a shutdown gets only a one-line `bye:`, without the table.
+- An exam begins with the first whole line, even a blank or overlong one. Until then, 30 minutes of silence or a shutdown gets only a one-line `bye:`, without the table, and the end of the input gets nothing.
+- Only the end of the input reports a line without its newline. A shutdown or a silence drops it without an error. So does the end of the input if it's blank, however long it is.
 - A broken connection ends the exam without the table.
 - The server seats one student for each 512 KB of its memory, if it has the file descriptors. When it's full, a newcomer may take the place of a student who hasn't sent a whole line yet, and is otherwise told that it's full.

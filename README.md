@@ -71,8 +71,9 @@ Once you've sent a whole line, an exam that ends in one of these ways gets the r
 |-|-|
 | A shutdown, as by SIGTERM | `The server is shutting down.` |
 | 30 minutes of silence | `You were silent for too long.` |
+| The end of your input, as from a piped file | `Your input ended.` |
 
-End each command with a newline. In a claim, name each element by its letter, and not as a product.
+End each command with a newline. A last line without one is never run, since it may have been cut short, and an `error:` says so before the exam ends. In a claim, name each element by its letter, and not as a product.
 
 Each reply ends with its only unindented line, which begins with `ready:`, `answer:`, `ok:`, `proved:`, `unproved:`, `false:`, `error:` or `bye:`.
 

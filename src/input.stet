@@ -4,7 +4,7 @@ import server/listener
 pub const max_line_size = 1024
 
 // What ends an exam, apart from the student's own word.
-pub type Ending = shutdown | silence
+pub type Ending = shutdown | silence | end_of_input | end_in_mid_line
 
 pub type Input = line(List<u8>) | blank | too_long | end(Ending)
 
@@ -36,10 +36,11 @@ fn first_line(edit connection: listener.Connection) -> Input {
 // the middle of read_line, it would only hear of a shutdown when there's too little time left for
 // every table, and nothing can be sent after a skip_line that fails.
 fn later_line(edit connection: listener.Connection) -> Input {
-  var line = List<u8>()
+  var line = List<u8>(), is_blank = true
   loop {
     (piece, rest) = connection.buffered().cut('\n')
     is_whole = rest is not none
+    is_blank = is_blank and piece.trim().is_empty()
 
     // One more byte may be a CR, and a second shows that the line is too long.
     line.extend(piece.first_items(max_line_size + 2 - line.size))
@@ -51,7 +52,8 @@ fn later_line(edit connection: listener.Connection) -> Input {
       match reason {
         :draining => return :end(:shutdown)
         :idle => return :end(:silence)
-        :closed | :aborted | :full | :too_long | :stopped(_) => fail reason
+        :closed => return :end(if is_blank { :end_of_input } else { :end_in_mid_line })
+        :aborted | :full | :too_long | :stopped(_) => fail reason
       }
     }
   }

@@ -122,6 +122,9 @@ pub fn with_notice(ending: Ending, last_reply: Str) -> Text {
   notice = match ending {
     :shutdown => "  The server is shutting down.\n"
     :silence => "  You were silent for too long.\n"
+    :end_of_input => "  Your input ended.\n"
+    :end_in_mid_line =>
+      "error: your last line had no newline, so it wasn't run\n  Your input ended.\n"
   }
 
   notice + last_reply
