@@ -3,19 +3,23 @@ import server/listener
 
 pub const max_line_size = 1024
 
+// How long lines are still read in a shutdown. The rest of its time is for the table to get past
+// the replies that the student has yet to read.
+const shutdown_grace = 1s
+
 // What ends an exam, apart from the student's own word.
 pub type Ending = shutdown | silence | end_of_input | end_in_mid_line
 
 pub type Input = line(List<u8>) | blank | too_long | end(Ending)
 
 // An exam begins with the first whole line.
-pub type Reader { pub readonly has_begun: Bool = false }
+pub type Reader { pub readonly has_begun: Bool = false, shutdown_seen_at: MonotonicTime? = none }
 
 pub fn Reader.new() -> Reader { Reader {} }
 
 // Fails if the connection is broken, or ends before its exam has begun.
 pub fn Reader.next(edit self, edit connection: listener.Connection) -> Input {
-  if @has_begun { return later_line(edit connection) }
+  if @has_begun { return @later_line(edit connection) }
   first = first_line(edit connection)
   @has_begun = true
   first
@@ -35,9 +39,10 @@ fn first_line(edit connection: listener.Connection) -> Input {
 // This gathers the line itself, so that the connection is always between requests as it waits. In
 // the middle of read_line, it would only hear of a shutdown when there's too little time left for
 // every table, and nothing can be sent after a skip_line that fails.
-fn later_line(edit connection: listener.Connection) -> Input {
+fn Reader.later_line(edit self, edit connection: listener.Connection) -> Input {
   var line = List<u8>(), is_blank = true
   loop {
+    if @is_out_of_time() { return :end(:shutdown) }
     (piece, rest) = connection.buffered().cut('\n')
     is_whole = rest is not none
     is_blank = is_blank and piece.trim().is_empty()
@@ -57,6 +62,14 @@ fn later_line(edit connection: listener.Connection) -> Input {
       }
     }
   }
+}
+
+fn Reader.is_out_of_time(edit self) -> Bool {
+  if not listener.is_draining() { return false }
+  now = Clock.monotonic()
+  seen_at = @shutdown_seen_at else now
+  @shutdown_seen_at = seen_at
+  now - seen_at >= shutdown_grace
 }
 
 fn classify(line: [u8]) -> Input {

@@ -286,6 +286,52 @@ test "a shutdown shows a student the table and the total, without waiting for th
   })
 }
 
+test "a shutdown first answers the lines that have arrived" with scenarios {
+  with_server(() => {
+    // The server is still sending the rules when the shutdown begins.
+    ann = net.connect("127.0.0.1", 8090)
+    ann.add("rules\n".repeat(200) + "ask f a\nclaim\nidentity f by 1\n")
+    wait(1s)
+    (_, received) = tasks.all(send_sigterm, () => read_to_the_end(ann, pause: 10ms))
+    expect received.count("ok: those are the rules\n") == 200
+    expect received.ends_with("\nbye: you earned 1 credit\n")
+  })
+}
+
+test "a student who reads slowly gets the table, however many lines are waiting" with scenarios {
+  with_server(() => {
+    ann = net.connect("127.0.0.1", 8090)
+    ann.add("rules\n".repeat(10_000))
+    wait(1s)
+    (_, received) = tasks.all(send_sigterm, () => read_to_the_end(ann, pause: 300ms))
+    ending = "  The server is shutting down.\n{d3_table}\nbye: you earned 0 credits\n"
+    expect received.ends_with("\nok: those are the rules\n" + ending)
+  })
+}
+
+test "students who read nothing don't hold up a shutdown" with scenarios {
+  with_server(() => {
+    // A send waits once 64 KB is unread. Some of these are stuck in a reply, some have room for the
+    // table, and some have room for only part of it.
+    stuck = List.filled_by(150, i => {
+      socket = net.connect("127.0.0.1", 8090)
+      socket.add("rules\n".repeat(50) + "?\n".repeat(6 * i))
+      socket
+    })
+
+    _ = say("ann", "ask b b")
+    since = checkpoint()
+    send_sigterm()
+    expect since.exit_codes() == [0]
+    elapsed_ms = checkpoint().at - since.at
+    expect elapsed_ms <= 4000
+    expect receive("ann").ends_with("{d3_table}\nbye: you earned 0 credits\n")
+
+    received = stuck.map(socket => read_to_the_end(socket) catch _ { "" })
+    expect 0 < received.count(text => text.contains(d3_table)) < stuck.size
+  })
+}
+
 test "a connection that hasn't sent a whole line is told goodbye, without the table"
     with scenarios {
   sent = each("", "reveal", "x".repeat(3000))
@@ -310,9 +356,12 @@ test "an HTTP request gets nothing after the greeting" with scenarios {
 }
 
 // Fails if the connection is reset, which can lose what a client has yet to read.
-fn read_to_the_end(socket: net.Conn) -> Text {
+fn read_to_the_end(socket: net.Conn, pause: Duration = 0s) -> Text {
   var received = List<u8>()
-  while socket.next() is some(bytes) { received += bytes }
+  while socket.next() is some(bytes) {
+    received += bytes
+    _ = tasks.sleep(pause)
+  }
 
   received.utf8_lossy()
 }

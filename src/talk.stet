@@ -13,8 +13,8 @@ const line_too_long: Text = "error: a line may have at most {input.max_line_size
 // About twice what an exam holds at most, which is when its longest lines arrive many at a time.
 const memory_per_exam = 256 << 10
 
-// The listener keeps the last 0.6 s of a shutdown for last messages.
-const last_reply_timeout = 400ms
+// A shutdown waits for this on top of the 3.4 s that it gives connections, so it has to be short.
+const last_reply_timeout = 250ms
 
 pub const options: listener.Options = listener.Options {
   idle_timeout: 30m,  // A student needs time to think.
