@@ -1,7 +1,7 @@
 // What a student is shown when the exam is over.
 import ./deduction
 import ./evidence
-import ./group { Element, Group, GroupSize, Product }
+import ./group { Element, Group, Product }
 import ./statement { Members, Statement }
 
 pub data Report { revealed: Group, answers: List<Product>, credited: List<Statement> }
@@ -10,7 +10,7 @@ pub data Report { revealed: Group, answers: List<Product>, credited: List<Statem
 pub fn Report.missed(self) -> List<Statement> {
   known = deduction.deduce(@revealed.size, @answers)
   var missed = List<Statement>()
-  for_each_statement(@revealed.size, claimed => {
+  for_each_candidate(@revealed, claimed => {
     if evidence.find_gap(known, claimed) is none and not @credited.has(claimed) {
       missed.push(claimed)
     }
@@ -19,8 +19,10 @@ pub fn Report.missed(self) -> List<Statement> {
   missed
 }
 
-// There are thousands of subsets, so they're made one at a time.
-fn for_each_statement(size: GroupSize, visit: fn(Statement)) {
+// A shutdown makes every student's report at once, so this skips the thousands of subsets that
+// aren't subgroups, which no answers could prove.
+fn for_each_candidate(revealed: Group, visit: fn(Statement)) {
+  size = revealed.size
   elements = List.filled_by(size, element => Element(element))
   for element in elements { visit(:identity(element)) }
   for element in elements {
@@ -28,7 +30,22 @@ fn for_each_statement(size: GroupSize, visit: fn(Statement)) {
   }
 
   for subset in 0..(1 << size) {
-    chosen = Set.of(elements.filter(element => ((subset >> element) & 1) == 1))
+    if not is_closed(revealed, subset) { continue }
+    chosen = Set.of(elements.filter(element => includes(subset, element)))
     if Members.of(chosen) is some(members) { visit(:subgroup(members)) }  // All but the empty set.
   }
 }
+
+fn is_closed(revealed: Group, subset: Int) -> Bool {
+  for x in 0..revealed.size {
+    if not includes(subset, x) { continue }
+    for y in 0..revealed.size {
+      if includes(subset, y) and not includes(subset, revealed.times(x, y)) { return false }
+    }
+  }
+
+  true
+}
+
+// A subset has a bit for each element.
+fn includes(subset: Int, element: Element) -> Bool { ((subset >> element) & 1) == 1 }

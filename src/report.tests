@@ -1,3 +1,6 @@
+import random
+import ./collection
+
 fn sixes() -> Group { Group.of(6, (x, y) => (x + y) % 6) else panic("not a group") }
 
 fn subgroup(members: [Element]) -> Statement { :subgroup(Set.of(members)) }
@@ -15,4 +18,20 @@ test "what was credited isn't missed" {
 test "a generator's powers prove the identity, six orders and four subgroups" {
   answers = List.filled_by(6, x => sixes().product(x, 1))
   expect Report { revealed: sixes(), answers, credited: [] }.missed().size == 11
+}
+
+test "the missed subgroups are those that trying every subset finds" (seed: u64) {
+  revealed = collection.draw(seed).group
+  size = revealed.size
+  var rng = random.stream(seed, 1)
+  answers = List.filled_by(size + 2, _ => revealed.product(rng.below(size), rng.below(size)))
+
+  var subsets: List<List<Element>> = [[]]
+  for element in 0..size { subsets += subsets.map(members => members + [element]) }
+
+  known = deduction.deduce(size, answers)
+  claims = subsets[1..].map(members => subgroup(members))
+  missed = Report { revealed, answers, credited: [] }.missed()
+  expect missed.filter(claimed => claimed is :subgroup(_))
+    == claims.filter(claimed => evidence.find_gap(known, claimed) is none)
 }
