@@ -35,6 +35,6 @@
 - A connection whose first line is an HTTP request is closed, since a web page could have sent it.
 - An exam begins with the first whole line, even a blank or overlong one. Until then, 30 minutes of silence or a shutdown gets only a one-line `bye:`, without the table, and the end of the input gets nothing.
 - Only the end of the input reports a line without its newline. A shutdown or a silence drops it without an error. So does the end of the input if it's blank, however long it is.
-- A shutdown answers a student's waiting lines for up to a second, and drops the rest so that the table can be sent. It takes at most 4 seconds, so a student who is too far behind in reading to catch up by then misses the table.
+- A shutdown answers a student's waiting lines for up to a second, and drops the rest so that the table can be sent. It takes at most 4 seconds, so a student who has left a great many replies unread may miss the table.
 - A broken connection ends the exam without the table.
 - The server seats one student for each 512 KB of its memory, if it has the file descriptors. When it's full, a newcomer may take the place of a student who hasn't sent a whole line yet, and is otherwise told that it's full.

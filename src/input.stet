@@ -1,4 +1,6 @@
 // Reads a student's lines, and notices when no more will come. It never sees the exam.
+import net
+import tasks
 import server/listener
 
 pub const max_line_size = 1024
@@ -6,6 +8,8 @@ pub const max_line_size = 1024
 // How long lines are still read in a shutdown. The rest of its time is for the table to get past
 // the replies that the student has yet to read.
 const shutdown_grace = 1s
+
+const shutdown_began = tasks.Notify.new()
 
 // What ends an exam, apart from the student's own word.
 pub type Ending = shutdown | silence | end_of_input | end_in_mid_line
@@ -52,8 +56,7 @@ fn Reader.later_line(edit self, edit connection: listener.Connection) -> Input {
     connection.skip(if is_whole { piece.size + 1 } else { piece.size })
     if is_whole { return classify(line.strip_suffix("\r") else line) }
 
-    connection.mark_idle()
-    connection.fill_buffer() catch reason {
+    wait_for_input(edit connection) catch reason {
       match reason {
         :draining => return :end(:shutdown)
         :idle => return :end(:silence)
@@ -62,6 +65,28 @@ fn Reader.later_line(edit self, edit connection: listener.Connection) -> Input {
       }
     }
   }
+}
+
+fn wait_for_input(edit connection: listener.Connection) {
+  connection.mark_idle()
+  waited =
+    connection.wait_for_input_or(shutdown_began, connection.idle_timeout, listener.is_draining)
+  if waited is :timed_out { fail listener.EndReason.idle }
+
+  // Unlike that wait, a read lets other connections run during a flood. In a shutdown, it fails
+  // unless more input has already arrived.
+  _ = connection.peek(1)
+}
+
+// The listener leaves waiting connections alone until the busy ones have finished. So without this,
+// one student who reads nothing would put off every table until the shutdown's last moments.
+pub fn announce_shutdown() {
+  _ = Signal.wait_for_term()
+  while not listener.is_draining() {
+    if tasks.sleep(1ms) is not :woke { return }
+  }
+
+  shutdown_began.wake_all()
 }
 
 fn Reader.is_out_of_time(edit self) -> Bool {

@@ -7,6 +7,7 @@ import net
 import tasks
 import server/listener
 import ./collection { NamedGroup }
+import ./input
 import ./secrecy
 import ./talk
 
@@ -32,6 +33,7 @@ fn main() {
       talk.handle_connection(edit connection, choose_group(seed))
     },
     talk.send_goodbye,
+    background: input.announce_shutdown,
   )
   if not has_listened { tasks.quit(1) }
 }

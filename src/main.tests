@@ -309,7 +309,7 @@ test "a student who reads slowly gets the table, however many lines are waiting"
   })
 }
 
-test "students who read nothing don't hold up a shutdown" with scenarios {
+test "students who read nothing hold up neither a shutdown nor another's table" with scenarios {
   with_server(() => {
     // A send waits once 64 KB is unread. Some of these are stuck in a reply, some have room for the
     // table, and some have room for only part of it.
@@ -321,11 +321,11 @@ test "students who read nothing don't hold up a shutdown" with scenarios {
 
     _ = say("ann", "ask b b")
     since = checkpoint()
-    send_sigterm()
+    (_, first_second) = tasks.all(send_sigterm, () => receive("ann"))
+    expect first_second.ends_with("{d3_table}\nbye: you earned 0 credits\n")
     expect since.exit_codes() == [0]
     elapsed_ms = checkpoint().at - since.at
     expect elapsed_ms <= 4000
-    expect receive("ann").ends_with("{d3_table}\nbye: you earned 0 credits\n")
 
     received = stuck.map(socket => read_to_the_end(socket) catch _ { "" })
     expect 0 < received.count(text => text.contains(d3_table)) < stuck.size

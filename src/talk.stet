@@ -13,7 +13,8 @@ const line_too_long: Text = "error: a line may have at most {input.max_line_size
 // About twice what an exam holds at most, which is when its longest lines arrive many at a time.
 const memory_per_exam = 256 << 10
 
-// A shutdown waits for this on top of the 3.4 s that it gives connections, so it has to be short.
+// How long a canceled connection may take to send. That can come on top of the 3.4 s that a
+// shutdown gives connections, so it has to be short.
 const last_reply_timeout = 250ms
 
 pub const options: listener.Options = listener.Options {
@@ -72,7 +73,8 @@ pub fn handle_connection(edit connection: listener.Connection, hidden: NamedGrou
     send_line,
     listener.Connection.read_line,
     listener.Connection.skip_line,
-    listener.Connection.fill_buffer,
+    listener.Connection.peek,
+    listener.Connection.wait_for_input_or,
   ]
 
   var sitting = Exam(hidden.group), reader = input.Reader()
@@ -108,7 +110,7 @@ fn send_line(edit connection: listener.Connection, text: Str) {
   connection.flush()
 }
 
-// A shutdown cancels a connection that's waiting for a line, which would stop it from sending.
+// A shutdown may cancel a connection that's waiting for a line, which would stop it from sending.
 fn send_last(edit connection: listener.Connection, text: Str) {
   if tasks.is_canceled() {
     tasks.uncanceled(last_reply_timeout, () => send_line(edit connection, text))

@@ -93,6 +93,25 @@ fn outlast_a_flood(port: net.Port) {
   }
 }
 
+// Blank lines get no reply, so sending never makes the server pause in reading them.
+fn outlast_blank_lines(port: net.Port) {
+  flooder = take_seat(port) else panic("a student had no seat")
+  var student = take_seat(port) else panic("a student had no seat")
+  blank_lines = "\n".repeat(1 << 20)
+  tasks.cancel_when(
+    () => {
+      for _ in 0..20 { _ = say(edit student.connection, "help", "ok:") }
+    },
+    () => {
+      for _ in 0..100 {
+        if Net.write(flooder.socket, blank_lines) is not :sent { return }
+      }
+
+      panic("a student was kept waiting by 100 MB of blank lines")
+    },
+  )
+}
+
 // A teacher stops the server while a whole class is thinking.
 fn end_a_class(port: net.Port) {
   var class = List<Seat>(), farewell = List<Text>()
@@ -134,6 +153,7 @@ fn main() {
   with_server(port, [], () => {
     _ = tasks.map_index(students, _ => sit_exam(port))
     send_heaviest_lines(port)
+    outlast_blank_lines(port)
   })
 
   little_memory = exec.EnvVar { name: "STET_MEMORY", value: "16M" }
