@@ -92,17 +92,23 @@ Claims:
 - A claim is rejected as false exactly when it is false. The products in its counterexample come from the table, and the claim is false in any group that has them.
 
 The secret:
-- Until a claim of yours is graded or the exam ends, replies tell you only the group's size and the products that you ask for. Two tables that agree on those give the same greeting and the same replies, errors included.
+- Until a claim of yours is graded or the exam ends, whatever ends it, replies tell you only the group's size and the products that you ask for. Two tables that agree on those give the same greeting and the same replies, errors included.
 - Without `--seed`, each exam's table is drawn with 64 random bits of its own.
 
 The connection:
-- It holds one exam, and only your own lines act on it. The table is shown only when you end the exam.
-- Working out the reply to a line always finishes and never panics, whatever the line is. The same goes for the last reply, with the table.
+- It holds one exam, and only your own lines act on it. A line without its newline is never run.
+- Working out the reply to a line always finishes and never panics, whatever the line is. The same goes for the table and the total.
+
+The ending:
+- The table is shown only after you've sent a whole line, and then only on `reveal` or `quit`, or when the listener reports a shutdown, your silence or the end of your input.
+- Each of those sends it, unless a send fails. It's the table that your answers came from, with just the credits that you earned.
+- It's sent once. Nothing is sent after it, and no line is run.
 
 ### Where the proofs stop
 - They begin with a command as it was read, and end with the answer or verdict that's put into words. Reading and wording are only tested.
 - "The published rules" means [src/rules.stet](src/rules.stet), which restates [the text that students see](src/rules.txt). Only a reader can check that the two say the same thing.
-- The proof of secrecy is about what replies say. It doesn't cover how long they take, or the goodbye after a timeout or a shutdown. A verdict does give away more of the table, which is why there's no way back from claim mode.
+- The proof of secrecy is about what replies say. It doesn't cover how long they take, or the fixed one-line goodbye of a connection whose exam hasn't begun. A verdict does give away more of the table, which is why there's no way back from claim mode.
+- That an ending is noticed in time, and reaches you before a shutdown is over, is only tested.
 - A fresh table needn't be a new one. There are only 16 tables of size 4, so those come round often. With `--seed`, a student can reveal the table on one connection and use it on another, though credit still needs evidence.
 - A connection can still be stopped by its limits on memory and processor time. Those are only tested to be enough.
 
@@ -114,7 +120,9 @@ That what's hidden is a group: each generated table is checked against the axiom
 - That src/rules.stet has no slip in it: the checker is also compared with a separate, plain model of all six rules.
 - That the collection is complete and rightly named, and that shuffling changes only the names.
 - That a draw uses all 64 bits, can give every group, and seldom repeats a table of size 12. Nothing checks that the draw is exactly even, and its generator isn't a cryptographic one.
-- Blank and overlong lines, timeouts, shutdown, and 300 students at once.
+- Blank and overlong lines, HTTP requests, and 300 students at once.
+- The line in front of an ending, and the error for a last line without its newline. Drawn exams are interrupted at any byte, and compared with what `reveal` gets.
+- That a shutdown takes at most 4 seconds, with students who read slowly or not at all, and that a class of 300 all get their tables.
 - That a full server turns newcomers away, and that one client's flood of commands doesn't end other students' exams.
 
 Which silent student gives way to a newcomer at a full server is left to the standard listener, and isn't tested here.

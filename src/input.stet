@@ -23,10 +23,30 @@ pub fn Reader.new() -> Reader { Reader {} }
 
 // Fails if the connection is broken, or ends before its exam has begun.
 pub fn Reader.next(edit self, edit connection: listener.Connection) -> Input {
+  // A line is only handed on whole, and with its newline.
+  claim if succeeds and result is :line(line) {
+    took_line(old connection.consumed, connection.consumed, line)
+  }
+
+  // Nothing else ends an exam, and the reason that's given is the true one.
+  claim if succeeds and result is :end(ending) { has_happened(ending) }
+
   if @has_begun { return @later_line(edit connection) }
   first = first_line(edit connection)
   @has_begun = true
   first
+}
+
+spec fn took_line(earlier: [u8], later: [u8], line: [u8]) -> Bool {
+  later == earlier + line + ['\n'] or later == earlier + line + ['\r', '\n']
+}
+
+spec fn has_happened(ending: Ending) -> Bool {
+  match ending {
+    :shutdown => listener.is_draining returned true or wait_for_input failed :draining
+    :silence => wait_for_input failed :idle
+    :end_of_input | :end_in_mid_line => wait_for_input failed :closed
+  }
 }
 
 // Part of a first line stays with the listener, which may then give the seat to a newcomer.
@@ -44,8 +64,18 @@ fn first_line(edit connection: listener.Connection) -> Input {
 // the middle of read_line, it would only hear of a shutdown when there's too little time left for
 // every table, and nothing can be sent after a skip_line that fails.
 fn Reader.later_line(edit self, edit connection: listener.Connection) -> Input {
+  claim if succeeds and result is :line(whole) {
+    took_line(old connection.consumed, connection.consumed, whole)
+  }
+
+  claim if fails { fails :aborted | :full | :too_long | :stopped(_) }
+
   var line = List<u8>(), is_blank = true
   loop {
+    invariant if line.size <= max_line_size + 1 {
+      connection.consumed == old connection.consumed + line
+    }
+
     if @is_out_of_time() { return :end(:shutdown) }
     (piece, rest) = connection.buffered().cut('\n')
     is_whole = rest is not none

@@ -119,6 +119,8 @@ pub fn farewell(results: Report, title: Str) -> Text {
 
 // Says why an exam is over, in front of the reply that `reveal` would have got.
 pub fn with_notice(ending: Ending, last_reply: Str) -> Text {
+  claim result.ends_with(last_reply)
+
   notice = match ending {
     :shutdown => "  The server is shutting down.\n"
     :silence => "  You were silent for too long.\n"

@@ -61,6 +61,19 @@ pub fn handle_connection(edit connection: listener.Connection, hidden: NamedGrou
       and farewell == worded
   }
 
+  // The total is for the credits that the student's last line left them with.
+  claim before replies.farewell(results, _) {
+    (respond never called and results.credited.is_empty() and results.answers.is_empty())
+      or (last respond(graded, _) returned _
+        and results.credited == graded.credited
+        and results.answers == graded.answers)
+  }
+
+  // The table is shown once, only in an exam that has begun, and no line is run after that.
+  claim before replies.farewell(_, _) { has_sent_a_whole_line() and replies.farewell never called }
+  claim after replies.farewell(_, _) returned _ { send_line.calls.size <= 1 }
+  claim before respond(_, _) { replies.farewell never called }
+
   // An exam that has begun is never left without its table, unless the student can't be reached.
   claim if fails :draining | :idle | :closed { not has_sent_a_whole_line() or send_line failed _ }
   claim if succeeds {
@@ -82,7 +95,7 @@ pub fn handle_connection(edit connection: listener.Connection, hidden: NamedGrou
 
   // No slip closes the connection, since that would lose the exam.
   loop {
-    invariant if has_sent_a_whole_line() { reader.has_begun }
+    invariant reader.has_begun == has_sent_a_whole_line()
 
     match reader.next(edit connection) {
       :blank => {}
