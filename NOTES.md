@@ -1,11 +1,7 @@
 # Notes
 
 ## Open questions
-- SPEC.md doesn't say what the checking rules are. Ours reason from cancellation, inverses and associativity, and never from the number of elements. So a sound argument by Lagrange's theorem, or by elimination in a row of the table, earns no credit. Should it?
-- SPEC.md doesn't say whether a student may go back to asking after claim mode begins. Here they can't, because verdicts and counterexamples give away more of the table.
-- SPEC.md names no accounts or grade book, so an exam lasts for one connection and nothing is saved.
-- SPEC.md sets no limit on an exam's length or on one client's connections. So a client on the local network can take every seat, and keep each with a blank line every half hour. A limit for each address would stop that, but also a class that shares one address. Is one wanted?
-- With `--seed`, a student can reveal the table on one connection, and then choose the best questions on another. If credits are to count for a grade, should `--seed` hold the table back?
+None.
 
 ## Rules that must always hold
 1. What's hidden really is a group.
@@ -23,6 +19,7 @@
 13. A line without its newline never spends a question or earns a credit.
 
 ## Other rules
+- An exam lasts for one connection, and can't be resumed. Nothing is saved.
 - A repeated question costs nothing and gets its earlier number, as long as any questions are left.
 - Each different claim that's proved earns one credit. A false or unproved claim costs nothing, and may be tried again.
 - Extra citations do no harm. Citing an answer that wasn't given is an error, and the claim isn't graded.

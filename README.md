@@ -9,6 +9,10 @@ A TCP tutor for group theory. It hides a small group behind shuffled names, answ
 
 Connect with any line-based client, such as `nc 127.0.0.1 9000`. Each connection is one exam. With `--seed`, every student gets the same table. Leave it out to give each a fresh one.
 
+`--seed` is meant for practice and demonstrations, and not for marks that count, since a student can reveal the table on one connection and use it on another.
+
+There's no limit on an exam's length, or on the connections from a local address, since a class may share one. So one client on the local network can take every seat.
+
 Here is an exam with that seed. The student types what follows each `>`.
 
 ```
@@ -109,7 +113,7 @@ The ending:
 - "The published rules" means [src/rules.stet](src/rules.stet), which restates [the text that students see](src/rules.txt). Only a reader can check that the two say the same thing.
 - The proof of secrecy is about what replies say. It doesn't cover how long they take, or the fixed one-line goodbye of a connection whose exam hasn't begun. A verdict does give away more of the table, which is why there's no way back from claim mode.
 - That an ending is noticed in time, and reaches you before a shutdown is over, is only tested.
-- A fresh table needn't be a new one. There are only 16 tables of size 4, so those come round often. With `--seed`, a student can reveal the table on one connection and use it on another, though credit still needs evidence.
+- A fresh table needn't be a new one. There are only 16 tables of size 4, so those come round often.
 - A connection can still be stopped by its limits on memory and processor time. Those are only tested to be enough.
 
 ### Checked at run time
