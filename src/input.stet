@@ -31,6 +31,10 @@ pub fn Reader.next(edit self, edit connection: listener.Connection) -> Input {
   // Nothing else ends an exam, and the reason that's given is the true one.
   claim if succeeds and result is :end(ending) { has_happened(ending) }
 
+  // No ending is passed over.
+  claim before wait_for_input(_) { wait_for_input never failed _ }
+  claim wait_for_input never failed :draining | :idle | :closed or (succeeds and result is :end(_))
+
   if @has_begun { return @later_line(edit connection) }
   first = first_line(edit connection)
   @has_begun = true

@@ -76,6 +76,8 @@ pub fn handle_connection(edit connection: listener.Connection, hidden: NamedGrou
 
   // An exam that has begun is never left without its table, unless the student can't be reached.
   claim if fails :draining | :idle | :closed { not has_sent_a_whole_line() or send_line failed _ }
+  claim before input.Reader.next(_, _) { not is_over() }
+  claim not is_over() or succeeds or send_line failed _
   claim if succeeds {
     last replies.farewell returned farewell
       and last send_line(_, text) returned _
@@ -111,6 +113,10 @@ pub fn handle_connection(edit connection: listener.Connection, hidden: NamedGrou
       }
     }
   }
+}
+
+spec fn is_over() -> Bool {
+  respond returned :finish or input.Reader.next returned :end(_)
 }
 
 spec fn has_sent_a_whole_line() -> Bool {

@@ -66,7 +66,7 @@ proof fn rule_five_is_sound(known: Knowledge, world: Group, x: Element, n: Int) 
   prove every d in 1..n, value: Element {
     if rules.is_known_power(known, x, d, value) { value == power(world, x, d) }
   } by {
-    known_power_is_true(known, world, x, d, value)
+    known_power_is_true(known, world, x, d, value)  // Kept to show a reader why.
   }
 
   theorems.only_divisors_need_checking(world, x, n)
