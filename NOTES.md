@@ -8,7 +8,7 @@ None.
 2. Every answer that I get agrees with one table, which is fixed at the start and revealed at the end.
 3. I get all the questions that I was promised, and no more.
 4. I get proof credit if, and only if, the products that I cite establish my claim under the published rules. A lucky guess earns nothing.
-5. My claim is called false only if it is false, and then I'm shown products from the table that refute it.
+5. My claim is called false exactly when it is false, and then I'm shown products from the table that are enough by themselves to refute it.
 6. No claim earns credit twice, and nothing earns credit once the table has been shown.
 7. Until claim mode, I learn only the group's size and the products that I ask for, unless the exam ends, whatever ends it.
 8. Unless the server has a `--seed`, my table is drawn afresh, so one that I've seen doesn't give away the next.
@@ -17,6 +17,8 @@ None.
 11. Once I've begun an exam, and so long as I'm still reading, a shutdown, my silence or the end of my input shows me the table that my answers came from and my true total, just once.
 12. Once the table has been shown, no line of mine is run.
 13. A line without its newline never spends a question or earns a credit.
+14. Naming the group earns credit only if no other listed group, however its elements are named, agrees with the answers that I cite.
+15. Abelian or nonabelian earns credit only if that's true of every group of this size that agrees with the answers that I cite.
 
 ## Other rules
 - An exam lasts for one connection, and can't be resumed. Nothing is saved.
@@ -28,6 +30,9 @@ None.
 - Elements are named by letters, leaving out e, i, l and o.
 - Case doesn't matter, commas count as spaces, and a claim may begin with the word `claim`.
 - A question may be written `ask a*b`, and `{ }` or `[ ]` may go round a subgroup's whole list of members, or round citations. Anywhere else those marks get an error, so a claim can't name an element as a product.
+- `V4` may be a factor, so `V4 x C2` names C2 x C2 x C2. No other isomorphism is applied to a name, so `S3 x C2` doesn't name D6. A factor can't have a space in it.
+- Before claim mode, a name that's listed at no size is told to try `groups`, and one that's listed at any size is told to type `claim` first.
+- A false `nonabelian` shows that some elements commute with each other, and how each of the rest is made from them.
 - A blank line gets no reply. A bad line, or one of more than 1,024 bytes, gets an error, and the exam goes on.
 - A connection whose first line is an HTTP request is closed, since a web page could have sent it.
 - An exam begins with the first whole line, even a blank or overlong one. Until then, 30 minutes of silence or a shutdown gets only a one-line `bye:`, without the table, and the end of the input gets nothing.
