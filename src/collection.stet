@@ -2,7 +2,7 @@
 import random
 import ./group { Element, Group, GroupSize }
 
-pub data NamedGroup { title: Text, group: Group }
+pub data NamedGroup { name: Text, title: Text, group: Group }
 
 // Every group of 4 to 12 elements, up to isomorphism. Prime sizes are left out, since the size
 // alone would give such a group away.
@@ -27,11 +27,31 @@ const all: List<NamedGroup> = [
   tetrahedral(),
 ]
 
+// One of the groups that can be hidden.
+pub type Candidate { position: Position }
+
+type Position = Int where 0 <= it < all.size
+
+pub fn Candidate.name(self) -> Text { all[@position].name }
+
+// Its table, before any shuffling.
+pub fn Candidate.group(self) -> Group { all[@position].group }
+
+// The groups that `groups` lists, in its order.
+pub fn candidates(size: GroupSize) -> List<Candidate> {
+  var listed = List<Candidate>()
+  for position, named in all {
+    if named.group.size == size { listed.push(Candidate { position }) }
+  }
+
+  listed
+}
+
 // Chooses a group and shuffles its names. The same seed gives the same table.
 pub fn draw(seed: u64) -> NamedGroup {
   var rng = random.new(seed)
   chosen = all[rng.below(all.size)]
-  NamedGroup { title: chosen.title, group: shuffled(chosen.group, edit rng) }
+  NamedGroup { ..chosen, group: shuffled(chosen.group, edit rng) }
 }
 
 fn shuffled(original: Group, edit rng: random.Rng) -> Group {
@@ -49,7 +69,8 @@ fn build(size: GroupSize, multiply: fn(Element, Element) -> Element) -> Group {
 }
 
 fn cyclic(n: GroupSize) -> NamedGroup {
-  NamedGroup { title: "the cyclic group C{n}", group: build(n, (x, y) => (x + y) % n) }
+  name = "C{n}"
+  NamedGroup { name, title: "the cyclic group {name}", group: build(n, (x, y) => (x + y) % n) }
 }
 
 // The product of cyclic groups of these sizes. An element has a digit for each, and digits are
@@ -60,17 +81,20 @@ fn direct_product(factors: [Int]) -> NamedGroup {
     product = build(product.size * n, (x, y) => product.times(x / n, y / n) * n + (x + y) % n)
   }
 
-  NamedGroup { title: "the product {factors.map(n => "C{n}").join(" x ")}", group: product }
+  name = factors.map(n => "C{n}").join(" x ")
+  NamedGroup { name, title: "the product {name}", group: product }
 }
 
 fn dihedral(n: Int) -> NamedGroup {
-  title = "the dihedral group D{n}, the symmetries of a regular {n}-gon"
-  NamedGroup { title, group: turns_and_flips(n, 0) }
+  name = "D{n}"
+  title = "the dihedral group {name}, the symmetries of a regular {n}-gon"
+  NamedGroup { name, title, group: turns_and_flips(n, 0) }
 }
 
 fn dicyclic(n: Int) -> NamedGroup {
-  title = if n == 2 { "the quaternion group Q8" } else { "the dicyclic group Dic{n}" }
-  NamedGroup { title, group: turns_and_flips(2 * n, n) }
+  name = if n == 2 { "Q8" } else { "Dic{n}" }
+  title = if n == 2 { "the quaternion group {name}" } else { "the dicyclic group {name}" }
+  NamedGroup { name, title, group: turns_and_flips(2 * n, n) }
 }
 
 // The group in which r has order n, s r = r^-1 s and s^2 = r^flip_squared. The element r^i s^j has
@@ -94,6 +118,7 @@ fn tetrahedral() -> NamedGroup {
   }
 
   NamedGroup {
+    name: "A4",
     title: "the alternating group A4, the rotations of a tetrahedron",
     group: build(found.size, (x, y) => {
       found.find(compose(found[x], found[y])) else panic("a permutation wasn't generated")

@@ -41,6 +41,21 @@ test "the groups are the ones that their titles name" {
   expect orders_of("A4") == [1, 2, 2, 2, 3, 3, 3, 3, 3, 3, 3, 3]
 }
 
+fn listed_names(size: GroupSize) -> Text {
+  candidates(size).map(listed => listed.name()).join(", ")
+}
+
+test listed_names {
+  4  => "C4, C2 x C2"
+  6  => "C6, D3"
+  8  => "C8, C4 x C2, C2 x C2 x C2, D4, Q8"
+  9  => "C9, C3 x C3"
+  10 => "C10, D5"
+  12 => "C12, C6 x C2, D6, Dic3, A4"
+}
+
+expect all.all(named => named.title.contains(" {named.name}"))
+
 test "shuffling changes only the names" (seed: u64) {
   drawn = draw(seed)
   expect orders(drawn.group) == orders_of(drawn.title)

@@ -7,6 +7,7 @@ pub type Command =
   | ask(left: Element, right: Element)
   | enter_claim_mode
   | defend(claimed: Statement, citations: List<Int>)
+  | groups
   | rules
   | help
   | finish
@@ -35,6 +36,7 @@ pub fn parse(line: [u8]) -> Command fails SyntaxError {
     ["ask", ..] => fail SyntaxError.usage("ask X Y")
     ["claim"] => :enter_claim_mode
     ["claim", ..] => parse_defense(words[1..])
+    ["groups"] => :groups
     ["rules"] => :rules
     ["help"] => :help
     ["reveal"] | ["quit"] => :finish

@@ -1,9 +1,8 @@
 // Decides whether a statement is true of a group, and finds the products that refute it if not.
 import ./group { Element, Group, Product }
 import ./statement { Members, Order, Statement, has_order, is_subgroup, power }
+import ./structure { Powers }
 import ./theorems
-
-pub type Powers = List<Element> where not it.is_empty()
 
 pub type Counterexample =
   // The element isn't its own square, as the identity would be.
@@ -95,16 +94,8 @@ fn against_order(world: Group, element: Element, order: Order) -> Counterexample
   claim (result is none) == has_order(world, element, order)
   claim if result is some(found) { found.refutes(:order(element, order), world) }
 
-  var powers: List<Element> = [element], last = element
-  while powers.size < order and last != world.identity {
-    invariant 1 <= powers.size <= order and last == powers[powers.size - 1]
-    invariant every index, value in powers { value == power(world, element, index + 1) }
-    invariant every exponent in 1..powers.size { power(world, element, exponent) != world.identity }
-
-    last = world.times(last, element)
-    powers.push(last)
-  }
-
+  powers = structure.powers_up_to(world, element, order)
+  last = powers[powers.size - 1]
   if powers.size == order and last == world.identity { return none }
   :wrong_order(powers, world.product(last, last))
 }

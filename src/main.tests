@@ -17,8 +17,10 @@ import ./statement { Statement }
 //     d | f c g a d b
 //     f | a b c d f g
 //     g | b a d c g f
-fn with_server(scenario: fn()) {
-  scenarios.run(main, settings: ["--listen", "127.0.0.1:8090", "--seed", "28"], scenario)
+fn with_server(scenario: fn()) { with_seed(28, scenario) }
+
+fn with_seed(seed: u64, scenario: fn()) {
+  scenarios.run(main, settings: ["--listen", "127.0.0.1:8090", "--seed", "{seed}"], scenario)
 }
 
 // How that table is shown at the end.
@@ -106,7 +108,7 @@ fn transcript(seed: Int, lines: [Text]) -> List<Text> {
 // Finds a seed that hides C6 with f*a = a and b*b = f, which are also true of seed 28's D3.
 fn cyclic_twin_seed() -> Int {
   for seed in 0..10_000 {
-    collection.NamedGroup { title, group: twin } = collection.draw(u64(seed))
+    collection.NamedGroup { title, group: twin, .. } = collection.draw(u64(seed))
     if title == "the cyclic group C6" and twin.times(4, 0) == 0 and twin.times(1, 1) == 4 {
       return seed
     }
@@ -116,10 +118,12 @@ fn cyclic_twin_seed() -> Int {
 }
 
 test "a student can't tell apart two groups that give the same answers" with scenarios {
-  questions: List<Text> = ["ask f a", "ask b b", "ask f a", "help", "rules"]
+  questions: List<Text> = ["ask f a", "ask b b", "ask f a", "help", "rules", "groups"]
   slips: List<Text> = ["ask a p", "ask a", "hello", "x".repeat(1025), "order p 2 by 9"]
   too_early: List<Text> = ["identity f by 1", "identity a", "order a 6", "subgroup c f"]
-  ungraded: List<Text> = ["claim", "help", "rules", "ask a a", "identity p", "order a 6 by 3"]
+  ungraded: List<Text> = [
+    "claim", "help", "rules", "groups", "ask a a", "identity p", "order a 6 by 3",
+  ]
   lines = questions + slips + too_early + ungraded
   expect transcript(28, lines) == transcript(cyclic_twin_seed(), lines)
 }
@@ -216,6 +220,35 @@ test "a product among a subgroup's members isn't graded as its factors" with sce
     expect say("ann", `subgroup {f, a, a*a} by 1 2 3`) == refusal
     expect say("ann", `subgroup {f, b*b} by 3 4`) == refusal
     expect say("ann", "reveal").ends_with("\nbye: you earned 0 credits")
+  })
+}
+
+test "the groups of this size are listed for free, in either mode" with scenarios {
+  with_seed(each(28, 37), () => {
+    listing = """
+        C6: abelian, orders 1 2 3 3 6 6
+        D3: nonabelian, orders 1 2 2 2 3 3
+      ok: those are the groups of 6 elements
+      """
+    _ = receive("ann")
+    expect say("ann", "groups") == listing
+    expect say("ann", "ask a a").ends_with("(7 questions left)")
+    _ = say("ann", "claim")
+    expect say("ann", "groups") == listing
+  })
+}
+
+test "the largest size has five groups" with scenarios {
+  with_seed(6, () => {
+    _ = receive("ann")
+    expect say("ann", "groups") == """
+        C12: abelian, orders 1 2 3 3 4 4 6 6 12 12 12 12
+        C6 x C2: abelian, orders 1 2 2 2 3 3 6 6 6 6 6 6
+        D6: nonabelian, orders 1 2 2 2 2 2 2 2 3 3 6 6
+        Dic3: nonabelian, orders 1 2 3 3 4 4 4 4 4 4 6 6
+        A4: nonabelian, orders 1 2 2 2 3 3 3 3 3 3 3 3
+      ok: those are the groups of 12 elements
+      """
   })
 }
 

@@ -1,7 +1,8 @@
 // The words that the server sends. A reply ends with its only unindented line, which begins with a
 // status word and a colon, so that a program can follow the conversation too.
+import ./collection { Candidate }
 import ./commands { SyntaxError }
-import ./counterexample { Counterexample, Powers }
+import ./counterexample { Counterexample }
 import ./evidence { Gap }
 import ./exam { Answer, Exam, Refusal, Verdict }
 import ./group { Element, Group, Product }
@@ -9,6 +10,7 @@ import ./input { Ending }
 import ./names { name }
 import ./report { Report }
 import ./statement { Statement }
+import ./structure { Powers }
 
 pub const help = """
     ask X Y                      ask for the product X*Y
@@ -16,6 +18,7 @@ pub const help = """
     identity X by 1 2 ...        claim that X is the identity, citing answers
     order X N by 1 2 ...         claim that X has order N
     subgroup X Y ... by 1 2 ...  claim that these elements form a subgroup
+    groups                       list the groups that can be hidden at this size
     rules                        show how evidence is checked
     help                         list the commands
     reveal, or quit              see the whole table, and end the exam
@@ -27,6 +30,18 @@ pub const claim_mode = "ok: in claim mode, name an identity, an order or a subgr
 const published_rules: Str = embed "rules.txt"
 
 pub fn rules() -> Text { reply(published_rules.lines(), "ok: those are the rules") }
+
+pub fn groups(size: group.GroupSize) -> Text {
+  lines = collection.candidates(size).map(describe_candidate)
+  reply(lines, "ok: those are the groups of {size} elements")
+}
+
+fn describe_candidate(candidate: Candidate) -> Text {
+  listed = candidate.group()
+  kind = if structure.noncommuting_pair(listed) is none { "abelian" } else { "nonabelian" }
+  orders = structure.orders(listed).sorted().map(order => "{order}")
+  "{candidate.name()}: {kind}, orders {orders.join(" ")}"
+}
 
 pub fn greeting(sitting: Exam) -> Text {
   elements = row(sitting.group_size(), element => element)

@@ -198,6 +198,7 @@ fn run_command(edit sitting: Exam, command: commands.Command) -> Next {
     }
     :defend(claimed, citations) =>
       :reply(replies.verdict(claimed, sitting.defend(claimed, citations)))
+    :groups => :reply(replies.groups(sitting.group_size()))
     :rules => :reply(replies.rules())
     :help => :reply(replies.help)
     :finish => :finish
