@@ -60,6 +60,8 @@ fn parse_statement(words: [Str]) -> Statement {
       members = Set.of(without_outer_brackets(words[1..]).map(word => parse_element(word)))
       :subgroup(Members.of(members) else fail SyntaxError.usage("subgroup X Y ... by 1 2 ..."))
     }
+    ["abelian"] => :abelian
+    ["abelian", ..] => fail SyntaxError.usage("abelian by 1 2 ...")
     else => fail SyntaxError.unknown_command
   }
 }

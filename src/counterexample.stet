@@ -12,6 +12,8 @@ pub type Counterexample =
   | wrong_order(powers: Powers, square: Product)
   // Two members have a product outside the set.
   | not_closed(escape: Product)
+  // x*y and y*x differ.
+  | not_commuting(one_way: Product, other_way: Product)
 
 // Whether all of the counterexample is in the group's table, and it contradicts the statement.
 pub spec fn Counterexample.refutes(self, claimed: Statement, world: Group) -> Bool {
@@ -28,6 +30,9 @@ pub spec fn Counterexample.refutes(self, claimed: Statement, world: Group) -> Bo
       and members.has(escape.left)
       and members.has(escape.right)
       and not members.has(escape.value)
+    (:not_commuting(one_way, other_way), :abelian) => world.confirms(one_way)
+      and other_way == world.product(one_way.right, one_way.left)
+      and one_way.value != other_way.value
     else => false
   }
 }
@@ -36,6 +41,7 @@ pub spec fn Counterexample.refutes(self, claimed: Statement, world: Group) -> Bo
 pub spec fn Counterexample.fits(self, world: Group) -> Bool {
   match self {
     :not_identity(product) | :not_closed(product) => world.confirms(product)
+    :not_commuting(one_way, other_way) => world.confirms(one_way) and world.confirms(other_way)
     :wrong_order(powers, square) => world.confirms(square) and every i in 1..powers.size {
       world.confirms(Product { left: powers[i - 1], right: powers[0], value: powers[i] })
     }
@@ -78,6 +84,7 @@ pub fn find(world: Group, claimed: Statement) -> Counterexample? {
     :identity(element) => against_identity(world, element)
     :order(element, order) => against_order(world, element, order)
     :subgroup(members) => against_subgroup(world, members)
+    :abelian => against_abelian(world)
   }
 }
 
@@ -113,4 +120,9 @@ fn against_subgroup(world: Group, members: Members) -> Counterexample? {
 
   proof theorems.closed_sets_are_subgroups(world, members)
   none
+}
+
+fn against_abelian(world: Group) -> Counterexample? {
+  (x, y) = try structure.noncommuting_pair(world)
+  :not_commuting(world.product(x, y), world.product(y, x))
 }

@@ -1,7 +1,8 @@
-// Decides whether cited products establish a statement, by checking rules 4 to 6. It never sees the
+// Decides whether cited products establish a statement, by checking rules 4 to 7. It never sees the
 // hidden group, so a lucky guess can't pass.
 part proofs/evidence
 
+import ./commuting
 import ./deduction { Knowledge }
 import ./group { Element, Group, Product }
 import ./rules
@@ -13,6 +14,7 @@ pub type Gap =
   | identity_not_shown
   | power_not_shown(element: Element, exponent: Int)
   | product_not_shown(left: Element, right: Element)
+  | commuting_not_shown(x: Element, y: Element)
   | contradicted
 
 // Whether the statement is true in every group that the knowledge could have come from.
@@ -42,6 +44,7 @@ pub fn find_gap(known: Knowledge, claimed: Statement) -> Gap? {
     :identity(element) => identity_gap(known, element)
     :order(element, order) => order_gap(known, element, order)
     :subgroup(members) => subgroup_gap(known, members)
+    :abelian => abelian_gap(known)
   }
 }
 
@@ -175,6 +178,17 @@ fn subgroup_gap(known: Knowledge, members: Members) -> Gap? {
     for y in members {
       value = known.times(x, y) else return :product_not_shown(x, y)
       if not members.has(value) { return :contradicted }
+    }
+  }
+
+  none
+}
+
+fn abelian_gap(known: Knowledge) -> Gap? {
+  shown = commuting.shown_pairs(known)
+  for x in 0..known.size {
+    for y in 0..known.size {
+      if not shown[x][y] { return :commuting_not_shown(x, y) }
     }
   }
 

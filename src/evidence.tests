@@ -81,3 +81,13 @@ test "exactly the subgroups that rule 6 allows are accepted" (seed: u64) {
     expect (find_gap(known, claimed) is none) == facts.proves(claimed)
   }
 }
+
+test "abelian is accepted just as rule 7 says, or else lacks its first pair" (seed: u64) {
+  world = collection.draw(seed).group
+  var rng = random.stream(seed, 1)
+  for count in 0..=14 {
+    (known, facts) = after_random_citations(world, count, edit rng)
+    expect find_gap(known, :abelian)
+      == facts.first_pair_not_shown().map(((x, y)) => Gap.commuting_not_shown(x, y))
+  }
+}

@@ -6,6 +6,7 @@ import server/scenarios { checkpoint, send_sigterm, wait, write_bytes }
 import ./group { Element, Group, Product }
 import ./names { name }
 import ./plain_rules { Facts }
+import ./replies as wording
 import ./statement { Statement }
 
 // This seed hides D3, in which f is the identity, a and d are turns, and b, c and g are flips.
@@ -252,10 +253,46 @@ test "the largest size has five groups" with scenarios {
   })
 }
 
+// Asks for products that are written as in "ab ba", and then enters claim mode.
+fn ask_and_claim(student: Str, products: Str) {
+  for pair in products.words() { _ = say(student, "ask {pair[..1]} {pair[1..]}") }
+
+  expect say(student, "claim").ends_with("ok: in claim mode, make your claims, or type help")
+}
+
+test "abelian is proved once every pair is shown to commute" with scenarios {
+  with_seed(5, () => {
+    ask_and_claim("ann", "dd jd hd db bd jb hb aa bb")
+    expect say("ann", "abelian by 1 2 3 4 5 6")
+      == "unproved: the group is abelian, but your citations don't show that a and f commute (rule 7)"
+    expect say("ann", "abelian by 1 2 3 4 5 6 7") == "proved: the group is abelian (1 credit)"
+  })
+}
+
+test "abelian needs evidence, even if every group of this size is abelian" with scenarios {
+  with_seed(9, () => {
+    ask_and_claim("ann", "bb ab db")
+    expect say("ann", "abelian")
+      == "unproved: the group is abelian, but your citations don't show that a and b commute (rule 7)"
+    expect say("ann", "abelian 1 2 3") == "error: write it as abelian by 1 2 ..."
+    expect say("ann", "abelian by 1 2 3") == "proved: the group is abelian (1 credit)"
+  })
+}
+
+test "a false abelian is shown the first pair that doesn't commute" with scenarios {
+  with_server(() => {
+    ask_and_claim("ann", "ab ba")
+    expect say("ann", "abelian by 1 2") == """
+        a*b = g, but b*a = c.
+      false: it isn't true that the group is abelian
+      """
+  })
+}
+
 test "the checking rules are published" with scenarios {
   with_server(() => {
     reply = say("ann", "rules")
-    for number in 1..=6 { expect reply.contains("\n  {number}. ") }
+    for number in 1..=7 { expect reply.contains("\n  {number}. ") }
 
     expect reply.ends_with(" don't count.\nok: those are the rules")
   })
@@ -348,7 +385,7 @@ test "students who read nothing hold up neither a shutdown nor another's table" 
     // table, and some have room for only part of it.
     stuck = List.filled_by(150, i => {
       socket = net.connect("127.0.0.1", 8090)
-      socket.add("rules\n".repeat(50) + "?\n".repeat(6 * i))
+      socket.add("rules\n".repeat(49_000 / wording.rules().size) + "?\n".repeat(6 * i))
       socket
     })
 
@@ -413,7 +450,7 @@ test "the end of the input shows the table and the total" with scenarios {
     expect pipe_in("ask b b\nask f a\nclaim\nidentity f by 2\n" + blank_tail) == """
       answer: [1] b*b = f (7 questions left)
       answer: [2] f*a = a (6 questions left)
-      ok: in claim mode, name an identity, an order or a subgroup
+      ok: in claim mode, make your claims, or type help
       proved: f is the identity (1 credit)
         Your input ended.
       {d3_table}
@@ -432,7 +469,7 @@ test "a last line without its newline isn't run, and the student is told so" wit
     expect pipe_in("ask b b\nask f a\nclaim\n" + last_line) == """
       answer: [1] b*b = f (7 questions left)
       answer: [2] f*a = a (6 questions left)
-      ok: in claim mode, name an identity, an order or a subgroup
+      ok: in claim mode, make your claims, or type help
       error: your last line had no newline, so it wasn't run
         Your input ended.
       {d3_table}
@@ -689,6 +726,7 @@ fn typed(claimed: Statement) -> Text {
     :identity(x) => "identity {name(x)}"
     :order(x, n) => "order {name(x)} {n}"
     :subgroup(members) => "subgroup {members.keys().sorted().map(name).join(" ")}"
+    :abelian => "abelian"
   }
 }
 

@@ -41,7 +41,7 @@ fn is_shown_identity(size: Int, products: Map<(Int, Int), Int>, e: Int) -> Bool 
   any y in 0..size { products.get((e, y)) == y or products.get((y, e)) == y }
 }
 
-// Rules 4, 5 and 6.
+// Rules 4 to 7.
 pub fn Facts.proves(self, claimed: Statement) -> Bool {
   match claimed {
     :identity(x) => is_shown_identity(@size, @products, x)
@@ -51,6 +51,7 @@ pub fn Facts.proves(self, claimed: Statement) -> Bool {
     :subgroup(members) => every x in members, y in members {
       any z in members { @products.get((x, y)) == Int(z) }
     }
+    :abelian => @first_pair_not_shown() is none
   }
 }
 
@@ -66,4 +67,26 @@ fn Facts.proves_order(self, e: Int, x: Int, n: Int) -> Bool {
   }
 
   powers.get(n) == e and every d in 1..n { n % d != 0 or (powers.has(d) and powers.get(d) != e) }
+}
+
+// The first pair that rule 7 doesn't show to commute.
+pub fn Facts.first_pair_not_shown(self) -> (Int, Int)? {
+  var shown = Set.of(List.filled_by(@size, x => (x, x)))
+  for (x, y), value in @products {
+    if @products.get((y, x)) == value { shown.add((x, y)) }
+  }
+
+  loop {
+    before = copy shown
+    for (u, v), y in @products {
+      for x in 0..@size {
+        if before.has((x, u)) and before.has((x, v)) { shown.extend([(x, y), (y, x)]) }
+      }
+    }
+
+    if shown.size == before.size { break }
+  }
+
+  pairs = List.filled_by(@size * @size, at => (at / @size, at % @size))
+  pairs.first_where(pair => not shown.has(pair))
 }

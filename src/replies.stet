@@ -18,6 +18,7 @@ pub const help = """
     identity X by 1 2 ...        claim that X is the identity, citing answers
     order X N by 1 2 ...         claim that X has order N
     subgroup X Y ... by 1 2 ...  claim that these elements form a subgroup
+    abelian by 1 2 ...           claim that the group is abelian
     groups                       list the groups that can be hidden at this size
     rules                        show how evidence is checked
     help                         list the commands
@@ -25,7 +26,7 @@ pub const help = """
   ok: those are the commands
   """
 
-pub const claim_mode = "ok: in claim mode, name an identity, an order or a subgroup"
+pub const claim_mode = "ok: in claim mode, make your claims, or type help"
 
 const published_rules: Str = embed "rules.txt"
 
@@ -77,6 +78,7 @@ fn describe(claimed: Statement) -> Text {
     :identity(element) => "{name(element)} is the identity"
     :order(element, order) => "{name(element)} has order {order}"
     :subgroup(members) => "\{{members.keys().sorted().map(name).join(", ")}} is a subgroup"
+    :abelian => "the group is abelian"
   }
 }
 
@@ -87,6 +89,7 @@ fn describe_gap(gap: Gap) -> Text {
     :identity_not_shown => "which element is the identity (rule 1)"
     :power_not_shown(element, exponent) => "what {name(element)}^{exponent} is (rule 5)"
     :product_not_shown(left, right) => "what {name(left)}*{name(right)} is (rule 6)"
+    :commuting_not_shown(x, y) => "that {name(x)} and {name(y)} commute (rule 7)"
     :contradicted => panic("true answers contradicted a true statement")
   }
 }
@@ -96,6 +99,7 @@ fn explain(found: Counterexample) -> List<Text> {
     :not_identity(square) => [identity_test(square)]
     :wrong_order(powers, square) => [derive_power(powers), identity_test(square)]
     :not_closed(escape) => ["{equation(escape)}, and {name(escape.value)} isn't in the set."]
+    :not_commuting(one_way, other_way) => ["{equation(one_way)}, but {equation(other_way)}."]
   }
 }
 

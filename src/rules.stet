@@ -1,5 +1,6 @@
 // The published checking rules of rules.txt, as definitions for proofs. They say what follows from
 // what, and nothing about how to find it. The checker is proved to agree with them.
+import ./commuting { Pairs }
 import ./deduction { Knowledge }
 import ./group { Element, Product }
 import ./statement { Statement }
@@ -55,12 +56,13 @@ pub spec fn obeys_associativity(known: Knowledge) -> Bool {
   }
 }
 
-// Rules 4, 5 and 6.
+// Rules 4 to 7.
 pub spec fn proves(known: Knowledge, claimed: Statement) -> Bool {
   match claimed {
     :identity(x) => known.identity == x
     :order(x, n) => proves_order(known, x, n)
     :subgroup(members) => proves_subgroup(known, members)
+    :abelian => proves_abelian(known)
   }
 }
 
@@ -87,4 +89,24 @@ pub spec fn is_known_power(known: Knowledge, x: Element, n: Int, value: Element)
 
 pub spec fn proves_subgroup(known: Knowledge, members: Set<Element>) -> Bool {
   every x in members, y in members { known.times(x, y) is some(value) and members.has(value) }
+}
+
+// The pairs that are shown to commute are those that every relation which obeys rule 7 has.
+pub spec fn proves_abelian(known: Knowledge) -> Bool {
+  every shown: Pairs {
+    if obeys_commuting(known, shown) {
+      every x in 0..known.size, y in 0..known.size { shown[x][y] }
+    }
+  }
+}
+
+pub spec fn obeys_commuting(known: Knowledge, shown: Pairs) -> Bool {
+  (every x in 0..known.size, y in 0..known.size {
+    if x == y or shown[y][x] or (known.times(x, y) is some(xy) and known.times(y, x) == xy) {
+      shown[x][y]
+    }
+  })
+    and every x in 0..known.size, y in 0..known.size, u in 0..known.size, v in 0..known.size {
+      if known.times(u, v) == y and shown[x][u] and shown[x][v] { shown[x][y] }
+    }
 }

@@ -4,12 +4,16 @@ A product is known if you cite it, or if rules 1 to 3 lead to it.
 2. Inverses. If e is shown and x*y = e is known, so is y*x = e.
 3. Associativity. If x*y and y*z are known, then knowing either of
    (x*y)*z and x*(y*z) gives the other.
-A claim is proved only by one of rules 4 to 6.
+A claim is proved only by one of rules 4 to 7.
 4. identity x: rule 1 shows that x is e.
 5. order x n: e is shown, x^n is known to be e, and for each smaller
    divisor d of n, x^d is known and isn't e. The power x^1 is x, and
    x^(i+j) is known if x^i, x^j and their product are, for i, j >= 1.
 6. subgroup x y ...: every product of two members, squares included, is
    known and is a member. In a finite group, that is enough.
+7. abelian: every two elements are shown to commute. x and y are shown to
+   commute, either way round, if they're the same element, or x*y and y*x
+   are known and equal, or u*v = y is known and x is shown to commute with
+   both u and v.
 Nothing is deduced from the number of elements, so Lagrange's theorem and
 arguments by elimination don't count.

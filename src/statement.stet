@@ -8,12 +8,14 @@ pub type Statement =
   | identity(element: Element)
   | order(element: Element, order: Order)
   | subgroup(members: Members)
+  | abelian
 
 // Whether the group has every element that the statement names.
 pub spec fn Statement.is_about(self, world: Group) -> Bool {
   match self {
     :identity(element) | :order(element, _) => world.has(element)
     :subgroup(members) => every member in members { world.has(member) }
+    :abelian => true
   }
 }
 
@@ -23,6 +25,7 @@ pub fn Statement.element_outside(self, world: Group) -> Element? {
   match self {
     :identity(element) | :order(element, _) => if world.has(element) { none } else { element }
     :subgroup(members) => members.keys().first_where(member => not world.has(member))
+    :abelian => none
   }
 }
 
@@ -32,6 +35,7 @@ pub spec fn Statement.holds_in(self, world: Group) -> Bool {
     :identity(element) => is_identity(world, element)
     :order(element, order) => has_order(world, element, order)
     :subgroup(members) => is_subgroup(world, members)
+    :abelian => is_abelian(world)
   }
 }
 
@@ -54,6 +58,10 @@ pub spec fn is_subgroup(world: Group, members: Set<Element>) -> Bool {
 
 pub spec fn is_closed(world: Group, members: Set<Element>) -> Bool {
   every x in members, y in members { members.has(world.times(x, y)) }
+}
+
+pub spec fn is_abelian(world: Group) -> Bool {
+  every x in 0..world.size, y in 0..world.size { world.times(x, y) == world.times(y, x) }
 }
 
 pub spec fn power(world: Group, element: Element, exponent: Int) -> Element {
