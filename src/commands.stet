@@ -62,6 +62,8 @@ fn parse_statement(words: [Str]) -> Statement {
     }
     ["abelian"] => :abelian
     ["abelian", ..] => fail SyntaxError.usage("abelian by 1 2 ...")
+    ["nonabelian"] => :nonabelian
+    ["nonabelian", ..] => fail SyntaxError.usage("nonabelian by 1 2 ...")
     else => fail SyntaxError.unknown_command
   }
 }

@@ -1,4 +1,5 @@
 // Decides whether a statement is true of a group, and finds the products that refute it if not.
+import ./generation { Generation }
 import ./group { Element, Group, Product }
 import ./statement { Members, Order, Statement, has_order, is_subgroup, power }
 import ./structure { Powers }
@@ -14,6 +15,8 @@ pub type Counterexample =
   | not_closed(escape: Product)
   // x*y and y*x differ.
   | not_commuting(one_way: Product, other_way: Product)
+  // The group has generators that commute. `mixed` has their products, in both orders.
+  | all_commuting(generated: Generation, mixed: List<(Product, Product)>)
 
 // Whether all of the counterexample is in the group's table, and it contradicts the statement.
 pub spec fn Counterexample.refutes(self, claimed: Statement, world: Group) -> Bool {
@@ -42,6 +45,8 @@ pub spec fn Counterexample.fits(self, world: Group) -> Bool {
   match self {
     :not_identity(product) | :not_closed(product) => world.confirms(product)
     :not_commuting(one_way, other_way) => world.confirms(one_way) and world.confirms(other_way)
+    :all_commuting(generated, mixed) => world.agrees_with(generated.steps)
+      and every pair in mixed { world.confirms(pair.0) and world.confirms(pair.1) }
     :wrong_order(powers, square) => world.confirms(square) and every i in 1..powers.size {
       world.confirms(Product { left: powers[i - 1], right: powers[0], value: powers[i] })
     }
@@ -85,6 +90,7 @@ pub fn find(world: Group, claimed: Statement) -> Counterexample? {
     :order(element, order) => against_order(world, element, order)
     :subgroup(members) => against_subgroup(world, members)
     :abelian => against_abelian(world)
+    :nonabelian => against_nonabelian(world)
   }
 }
 
@@ -125,4 +131,22 @@ fn against_subgroup(world: Group, members: Members) -> Counterexample? {
 fn against_abelian(world: Group) -> Counterexample? {
   (x, y) = try structure.noncommuting_pair(world)
   :not_commuting(world.product(x, y), world.product(y, x))
+}
+
+fn against_nonabelian(world: Group) -> Counterexample? {
+  if structure.noncommuting_pair(world) is not none { return none }
+  generated = generation.generate(world)
+  :all_commuting(generated, both_ways(world, generated.generators))
+}
+
+// Multiplies each two different elements, in both orders.
+fn both_ways(world: Group, elements: [Element]) -> List<(Product, Product)> {
+  var mixed = List<(Product, Product)>()
+  for x in elements {
+    for y in elements {
+      if x < y { mixed.push((world.product(x, y), world.product(y, x))) }
+    }
+  }
+
+  mixed
 }

@@ -1,3 +1,6 @@
+import ./collection
+import ./plain_rules { Facts }
+
 // Addition modulo 6, so 0 is the identity.
 fn sixes() -> Group { Group.of(6, (x, y) => (x + y) % 6) else panic("not a group") }
 
@@ -33,4 +36,15 @@ test "an order that's too large is refuted by an earlier return to the identity"
 test "a set that isn't a subgroup is refuted by a product outside it" {
   expect find(sixes(), subgroup([0, 2, 3, 4])) == :not_closed(equation(2, 3, 5))
   expect find(sixes(), subgroup([2, 4])) == :not_closed(equation(2, 4, 0))
+}
+
+test "a false nonabelian is shown few products, which meet rule 7" {
+  for seed in 0..500 {
+    world = collection.draw(u64(seed)).group
+    if find(world, :abelian) is not none { continue }
+    some(:all_commuting(generated, mixed)) = find(world, :nonabelian) else panic("not refuted")
+    shown = generated.steps + mixed.map(pair => pair.0) + mixed.map(pair => pair.1)
+    expect shown.size <= 2 * world.size
+    expect Facts(world.size, shown).proves(:abelian)
+  }
 }

@@ -1,4 +1,4 @@
-// Decides whether cited products establish a statement, by checking rules 4 to 7. It never sees the
+// Decides whether cited products establish a statement, by checking rules 4 to 8. It never sees the
 // hidden group, so a lucky guess can't pass.
 part proofs/evidence
 
@@ -15,6 +15,7 @@ pub type Gap =
   | power_not_shown(element: Element, exponent: Int)
   | product_not_shown(left: Element, right: Element)
   | commuting_not_shown(x: Element, y: Element)
+  | noncommuting_not_shown
   | contradicted
 
 // Whether the statement is true in every group that the knowledge could have come from.
@@ -45,6 +46,7 @@ pub fn find_gap(known: Knowledge, claimed: Statement) -> Gap? {
     :order(element, order) => order_gap(known, element, order)
     :subgroup(members) => subgroup_gap(known, members)
     :abelian => abelian_gap(known)
+    :nonabelian => nonabelian_gap(known)
   }
 }
 
@@ -193,4 +195,16 @@ fn abelian_gap(known: Knowledge) -> Gap? {
   }
 
   none
+}
+
+fn nonabelian_gap(known: Knowledge) -> Gap? {
+  for x in 0..known.size {
+    for y in 0..known.size {
+      one_way = known.times(x, y) else continue
+      other_way = known.times(y, x) else continue
+      if one_way != other_way { return none }
+    }
+  }
+
+  :noncommuting_not_shown
 }

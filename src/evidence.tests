@@ -91,3 +91,10 @@ test "abelian is accepted just as rule 7 says, or else lacks its first pair" (se
       == facts.first_pair_not_shown().map(((x, y)) => Gap.commuting_not_shown(x, y))
   }
 }
+
+test "nonabelian is accepted just as rule 8 says" (seed: u64) {
+  world = collection.draw(seed).group
+  var rng = random.stream(seed, 1)
+  (known, facts) = after_random_citations(world, rng.below(15), edit rng)
+  expect (find_gap(known, :nonabelian) is none) == facts.proves(:nonabelian)
+}

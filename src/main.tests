@@ -289,10 +289,50 @@ test "a false abelian is shown the first pair that doesn't commute" with scenari
   })
 }
 
+test "nonabelian is proved by a pair that's multiplied both ways" with scenarios {
+  with_server(() => {
+    ask_and_claim("ann", "ab ba")
+    expect say("ann", "nonabelian by 1")
+      == "unproved: the group is nonabelian, but your citations don't show a pair that fails to commute (rule 8)"
+    expect say("ann", "nonabelian a b") == "error: write it as nonabelian by 1 2 ..."
+    expect say("ann", "nonabelian by 1 2") == "proved: the group is nonabelian (1 credit)"
+  })
+}
+
+test "a false nonabelian is told why the products that it's shown are enough" with scenarios {
+  with_seed(9, () => {
+    ask_and_claim("ann", "")
+    expect say("ann", "nonabelian") == """
+        b*b = a, a*a = c, a*b = d, so every element is a product of b's.
+        The order of those factors makes no difference, so every two elements commute.
+      false: it isn't true that the group is nonabelian
+      """
+  })
+}
+
+// What would be known if the products that a reply shows could be cited.
+fn facts_in(reply: Str, size: Int) -> Facts {
+  Facts(size, products_in(reply).map(((x, y, value)) => {
+    Product { left: element(x), right: element(y), value: element(value) }
+  }))
+}
+
+fn element(letter: Str) -> Element { names.element_named(letter) else panic("no such element") }
+
+test "a group that needs three generators is shown to be abelian in 16 products" with scenarios {
+  with_seed(33, () => {
+    ask_and_claim("ann", "")
+    reply = say("ann", "nonabelian")
+    expect status_line(reply) == "false: it isn't true that the group is nonabelian"
+    expect products_in(reply).size <= 16 and facts_in(reply, 8).proves(:abelian)
+    expect Revealed.parse(say("ann", "reveal")).bears_out(reply)
+  })
+}
+
 test "the checking rules are published" with scenarios {
   with_server(() => {
     reply = say("ann", "rules")
-    for number in 1..=7 { expect reply.contains("\n  {number}. ") }
+    for number in 1..=8 { expect reply.contains("\n  {number}. ") }
 
     expect reply.ends_with(" don't count.\nok: those are the rules")
   })
@@ -727,6 +767,7 @@ fn typed(claimed: Statement) -> Text {
     :order(x, n) => "order {name(x)} {n}"
     :subgroup(members) => "subgroup {members.keys().sorted().map(name).join(" ")}"
     :abelian => "abelian"
+    :nonabelian => "nonabelian"
   }
 }
 

@@ -41,7 +41,7 @@ fn is_shown_identity(size: Int, products: Map<(Int, Int), Int>, e: Int) -> Bool 
   any y in 0..size { products.get((e, y)) == y or products.get((y, e)) == y }
 }
 
-// Rules 4 to 7.
+// Rules 4 to 8.
 pub fn Facts.proves(self, claimed: Statement) -> Bool {
   match claimed {
     :identity(x) => is_shown_identity(@size, @products, x)
@@ -52,6 +52,7 @@ pub fn Facts.proves(self, claimed: Statement) -> Bool {
       any z in members { @products.get((x, y)) == Int(z) }
     }
     :abelian => @first_pair_not_shown() is none
+    :nonabelian => @products.any(((x, y), xy) => @products.get((y, x)) is some(yx) and xy != yx)
   }
 }
 

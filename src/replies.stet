@@ -5,6 +5,7 @@ import ./commands { SyntaxError }
 import ./counterexample { Counterexample }
 import ./evidence { Gap }
 import ./exam { Answer, Exam, Refusal, Verdict }
+import ./generation { Generation }
 import ./group { Element, Group, Product }
 import ./input { Ending }
 import ./names { name }
@@ -19,6 +20,7 @@ pub const help = """
     order X N by 1 2 ...         claim that X has order N
     subgroup X Y ... by 1 2 ...  claim that these elements form a subgroup
     abelian by 1 2 ...           claim that the group is abelian
+    nonabelian by 1 2 ...        claim that the group is nonabelian
     groups                       list the groups that can be hidden at this size
     rules                        show how evidence is checked
     help                         list the commands
@@ -79,6 +81,7 @@ fn describe(claimed: Statement) -> Text {
     :order(element, order) => "{name(element)} has order {order}"
     :subgroup(members) => "\{{members.keys().sorted().map(name).join(", ")}} is a subgroup"
     :abelian => "the group is abelian"
+    :nonabelian => "the group is nonabelian"
   }
 }
 
@@ -90,6 +93,7 @@ fn describe_gap(gap: Gap) -> Text {
     :power_not_shown(element, exponent) => "what {name(element)}^{exponent} is (rule 5)"
     :product_not_shown(left, right) => "what {name(left)}*{name(right)} is (rule 6)"
     :commuting_not_shown(x, y) => "that {name(x)} and {name(y)} commute (rule 7)"
+    :noncommuting_not_shown => "a pair that fails to commute (rule 8)"
     :contradicted => panic("true answers contradicted a true statement")
   }
 }
@@ -100,7 +104,21 @@ fn explain(found: Counterexample) -> List<Text> {
     :wrong_order(powers, square) => [derive_power(powers), identity_test(square)]
     :not_closed(escape) => ["{equation(escape)}, and {name(escape.value)} isn't in the set."]
     :not_commuting(one_way, other_way) => ["{equation(one_way)}, but {equation(other_way)}."]
+    :all_commuting(generated, mixed) => explain_commuting(generated, mixed)
   }
+}
+
+fn explain_commuting(generated: Generation, mixed: [(Product, Product)]) -> List<Text> {
+  steps = generated.steps.map(equation).join(", ")
+  factors = generated.generators.map(x => "{name(x)}'s").join(" and ")
+  var lines: List<Text> = ["{steps}, so every element is a product of {factors}."]
+  for (one_way, other_way) in mixed {
+    pair = "{name(one_way.left)} and {name(one_way.right)}"
+    lines.push("{equation(one_way)}, {equation(other_way)}, so {pair} commute.")
+  }
+
+  lines.push("The order of those factors makes no difference, so every two elements commute.")
+  lines
 }
 
 fn identity_test(square: Product) -> Text {

@@ -56,13 +56,14 @@ pub spec fn obeys_associativity(known: Knowledge) -> Bool {
   }
 }
 
-// Rules 4 to 7.
+// Rules 4 to 8.
 pub spec fn proves(known: Knowledge, claimed: Statement) -> Bool {
   match claimed {
     :identity(x) => known.identity == x
     :order(x, n) => proves_order(known, x, n)
     :subgroup(members) => proves_subgroup(known, members)
     :abelian => proves_abelian(known)
+    :nonabelian => proves_nonabelian(known)
   }
 }
 
@@ -109,4 +110,10 @@ pub spec fn obeys_commuting(known: Knowledge, shown: Pairs) -> Bool {
     and every x in 0..known.size, y in 0..known.size, u in 0..known.size, v in 0..known.size {
       if known.times(u, v) == y and shown[x][u] and shown[x][v] { shown[x][y] }
     }
+}
+
+pub spec fn proves_nonabelian(known: Knowledge) -> Bool {
+  any x in 0..known.size, y in 0..known.size {
+    known.times(x, y) is some(xy) and known.times(y, x) is some(yx) and xy != yx
+  }
 }

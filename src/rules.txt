@@ -4,7 +4,7 @@ A product is known if you cite it, or if rules 1 to 3 lead to it.
 2. Inverses. If e is shown and x*y = e is known, so is y*x = e.
 3. Associativity. If x*y and y*z are known, then knowing either of
    (x*y)*z and x*(y*z) gives the other.
-A claim is proved only by one of rules 4 to 7.
+A claim is proved only by one of rules 4 to 8.
 4. identity x: rule 1 shows that x is e.
 5. order x n: e is shown, x^n is known to be e, and for each smaller
    divisor d of n, x^d is known and isn't e. The power x^1 is x, and
@@ -15,5 +15,6 @@ A claim is proved only by one of rules 4 to 7.
    commute, either way round, if they're the same element, or x*y and y*x
    are known and equal, or u*v = y is known and x is shown to commute with
    both u and v.
+8. nonabelian: for some x and y, x*y and y*x are known and differ.
 Nothing is deduced from the number of elements, so Lagrange's theorem and
 arguments by elimination don't count.

@@ -9,13 +9,14 @@ pub type Statement =
   | order(element: Element, order: Order)
   | subgroup(members: Members)
   | abelian
+  | nonabelian
 
 // Whether the group has every element that the statement names.
 pub spec fn Statement.is_about(self, world: Group) -> Bool {
   match self {
     :identity(element) | :order(element, _) => world.has(element)
     :subgroup(members) => every member in members { world.has(member) }
-    :abelian => true
+    :abelian | :nonabelian => true
   }
 }
 
@@ -25,7 +26,7 @@ pub fn Statement.element_outside(self, world: Group) -> Element? {
   match self {
     :identity(element) | :order(element, _) => if world.has(element) { none } else { element }
     :subgroup(members) => members.keys().first_where(member => not world.has(member))
-    :abelian => none
+    :abelian | :nonabelian => none
   }
 }
 
@@ -36,6 +37,7 @@ pub spec fn Statement.holds_in(self, world: Group) -> Bool {
     :order(element, order) => has_order(world, element, order)
     :subgroup(members) => is_subgroup(world, members)
     :abelian => is_abelian(world)
+    :nonabelian => not is_abelian(world)
   }
 }
 
