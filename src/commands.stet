@@ -1,4 +1,5 @@
 // Reads the lines that a student sends.
+import ./collection { Candidate }
 import ./group { Element }
 import ./names
 import ./statement { Members, Order, Statement }
@@ -16,6 +17,7 @@ pub type SyntaxError =
   | unknown_command
   | not_a_name
   | not_an_order
+  | not_a_group
   | not_a_citation
   | usage(form: Text)
 
@@ -64,6 +66,8 @@ fn parse_statement(words: [Str]) -> Statement {
     ["abelian", ..] => fail SyntaxError.usage("abelian by 1 2 ...")
     ["nonabelian"] => :nonabelian
     ["nonabelian", ..] => fail SyntaxError.usage("nonabelian by 1 2 ...")
+    ["group"] => fail SyntaxError.usage("group NAME by 1 2 ...")
+    ["group", ..] => :group(parse_group(words[1..].join(" ")))
     else => fail SyntaxError.unknown_command
   }
 }
@@ -73,6 +77,31 @@ fn without_outer_brackets(words: [Str]) -> [Str] {
     ["\{", .., "}"] | ["[", .., "]"] => words[1..words.size - 1]
     else => words
   }
+}
+
+fn parse_group(spelling: Str) -> Candidate {
+  wanted = factors(spelling)
+  for size in 1..=group.max_size {
+    for candidate in collection.candidates(size) {
+      if factors(candidate.name().lower_ascii()) == wanted { return candidate }
+    }
+  }
+
+  fail SyntaxError.not_a_group
+}
+
+// All the spellings of a group's name have the same factors.
+fn factors(spelling: Str) -> List<Str> {
+  var found = List<Str>()
+  for factor in spelling.split('x') {
+    match factor.trim() {
+      "s3" => found.push("d3")
+      "v4" => found.extend(["c2", "c2"])
+      else => found.push(factor.trim())
+    }
+  }
+
+  found.sorted()
 }
 
 fn parse_order(word: Str) -> Order {

@@ -2,6 +2,7 @@ import random
 import ./collection
 import ./group { Group }
 import ./names { name }
+import ./plain_rules
 
 test "a question may be written in several ways" {
   expect parse(each("ask a f", "ask a*f", "  ASK\tA * F ", "ask a, f")) == :ask(0, 4)
@@ -44,6 +45,27 @@ test "a malformed statement is refused" {
   expect parse(each("identity a by b", "identity a by 1 by 2")) fails :not_a_citation
 }
 
+fn group_named(spelling: Str) -> Text {
+  :defend(:group(named), _) = parse("group {spelling} by 1") else panic("not a group")
+  named.name()
+}
+
+test "every spelling of a group gives its listed name" {
+  expect group_named(each("C4 x C2", "c2xc4", "C2 XC4", "c4x  c2")) == "C4 x C2"
+  expect group_named(each("D3", "s3")) == "D3"
+  expect group_named(each("V4", "c2xc2")) == "C2 x C2"
+  expect group_named(each("c2xc2xc2", "V4 x C2", "C2 x V4")) == "C2 x C2 x C2"
+  for (listed, _, _) in plain_rules.listed { expect group_named(listed) == listed }
+}
+
+test "any other name for a group is refused" {
+  unlisted = ["banana", "C2 x C3", "S3 x C2", "C5", "C4 x C1", "Dic2", "C04", "é"]
+  malformed = ["C1 2", "C 4", "C2 C2", "C4 x", "x C4", "C2 xx C2", "x", "C2 * C2", "[D3]", "D3 1 2"]
+  expect parse("group {each(unlisted)}") fails :not_a_group
+  expect parse("group {each(malformed)}") fails :not_a_group
+}
+
+expect parse(each("group", "group by 1")) fails :usage("group NAME by 1 2 ...")
 expect parse("*") fails :unknown_command
 expect parse("hello") fails :unknown_command
 expect parse([0xff, 0]) fails :unknown_command

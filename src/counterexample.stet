@@ -1,4 +1,5 @@
 // Decides whether a statement is true of a group, and finds the products that refute it if not.
+import ./collection { Candidate }
 import ./generation { Generation }
 import ./group { Element, Group, Product }
 import ./statement { Members, Order, Statement, has_order, is_subgroup, power }
@@ -17,6 +18,9 @@ pub type Counterexample =
   | not_commuting(one_way: Product, other_way: Product)
   // The group has generators that commute. `mixed` has their products, in both orders.
   | all_commuting(generated: Generation, mixed: List<(Product, Product)>)
+  // One more element has some order than in the named group. The identity is shown by its square,
+  // and each cycle has the powers of one such element, up to the identity.
+  | too_many(named: Candidate, order: Order, square: Product, cycles: List<Powers>)
 
 // Whether all of the counterexample is in the group's table, and it contradicts the statement.
 pub spec fn Counterexample.refutes(self, claimed: Statement, world: Group) -> Bool {
@@ -47,9 +51,15 @@ pub spec fn Counterexample.fits(self, world: Group) -> Bool {
     :not_commuting(one_way, other_way) => world.confirms(one_way) and world.confirms(other_way)
     :all_commuting(generated, mixed) => world.agrees_with(generated.steps)
       and every pair in mixed { world.confirms(pair.0) and world.confirms(pair.1) }
-    :wrong_order(powers, square) => world.confirms(square) and every i in 1..powers.size {
-      world.confirms(Product { left: powers[i - 1], right: powers[0], value: powers[i] })
-    }
+    :too_many(_, _, square, cycles) => world.confirms(square)
+      and every powers in cycles { has_steps(world, powers) }
+    :wrong_order(powers, square) => world.confirms(square) and has_steps(world, powers)
+  }
+}
+
+spec fn has_steps(world: Group, powers: Powers) -> Bool {
+  every i in 1..powers.size {
+    world.confirms(Product { left: powers[i - 1], right: powers[0], value: powers[i] })
   }
 }
 
@@ -91,6 +101,7 @@ pub fn find(world: Group, claimed: Statement) -> Counterexample? {
     :subgroup(members) => against_subgroup(world, members)
     :abelian => against_abelian(world)
     :nonabelian => against_nonabelian(world)
+    :group(named) => against_group(world, named)
   }
 }
 
@@ -149,4 +160,16 @@ fn both_ways(world: Group, elements: [Element]) -> List<(Product, Product)> {
   }
 
   mixed
+}
+
+fn against_group(world: Group, named: Candidate) -> Counterexample? {
+  order = try structure.surplus_order(structure.orders(world), named.group())
+  allowed = structure.orders(named.group()).count(n => n == order)
+  var cycles = List<Powers>()
+  for element in 0..world.size {
+    powers = structure.cycle(world, element)
+    if powers.size == order and cycles.size <= allowed { cycles.push(powers) }
+  }
+
+  :too_many(named, order, world.product(world.identity, world.identity), cycles)
 }

@@ -1,12 +1,14 @@
-// Decides whether cited products establish a statement, by checking rules 4 to 8. It never sees the
+// Decides whether cited products establish a statement, by checking rules 4 to 9. It never sees the
 // hidden group, so a lucky guess can't pass.
 part proofs/evidence
 
+import ./collection { Candidate }
 import ./commuting
 import ./deduction { Knowledge }
 import ./group { Element, Group, Product }
 import ./rules
 import ./statement { Members, Order, Statement, has_order, is_subgroup, power }
+import ./structure
 import ./theorems
 
 // The first thing that a proof lacks.
@@ -16,6 +18,7 @@ pub type Gap =
   | product_not_shown(left: Element, right: Element)
   | commuting_not_shown(x: Element, y: Element)
   | noncommuting_not_shown
+  | not_ruled_out(other: Candidate)
   | contradicted
 
 // Whether the statement is true in every group that the knowledge could have come from.
@@ -47,6 +50,7 @@ pub fn find_gap(known: Knowledge, claimed: Statement) -> Gap? {
     :subgroup(members) => subgroup_gap(known, members)
     :abelian => abelian_gap(known)
     :nonabelian => nonabelian_gap(known)
+    :group(named) => group_gap(known, named)
   }
 }
 
@@ -207,4 +211,36 @@ fn nonabelian_gap(known: Knowledge) -> Gap? {
   }
 
   :noncommuting_not_shown
+}
+
+fn group_gap(known: Knowledge, named: Candidate) -> Gap? {
+  orders = proved_orders(known)
+  meets_rule_seven = abelian_gap(known) is none
+  meets_rule_eight = nonabelian_gap(known) is none
+  for other in collection.candidates(known.size) {
+    if other == named or structure.surplus_order(orders, other.group()) is not none { continue }
+    is_abelian = structure.noncommuting_pair(other.group()) is none
+    is_ruled_out = if is_abelian { meets_rule_eight } else { meets_rule_seven }
+    if not is_ruled_out { return :not_ruled_out(other) }
+  }
+
+  none
+}
+
+// The orders of those elements for which rule 5 proves one.
+fn proved_orders(known: Knowledge) -> List<Int> {
+  var orders = List<Int>()
+  for element in 0..known.size {
+    if proved_order(known, element) is some(order) { orders.push(order) }
+  }
+
+  orders
+}
+
+fn proved_order(known: Knowledge, element: Element) -> Order? {
+  for order in 1..known.size + 1 {
+    if order_gap(known, element, order) is none { return order }
+  }
+
+  none
 }

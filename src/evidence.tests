@@ -98,3 +98,15 @@ test "nonabelian is accepted just as rule 8 says" (seed: u64) {
   (known, facts) = after_random_citations(world, rng.below(15), edit rng)
   expect (find_gap(known, :nonabelian) is none) == facts.proves(:nonabelian)
 }
+
+test "a name is accepted just as rule 9 says, or else lacks the first group left" (seed: u64) {
+  world = collection.draw(seed).group
+  var rng = random.stream(seed, 1)
+  (known, facts) = after_random_citations(world, rng.below(20), edit rng)
+  left = facts.groups_left()
+  candidates = collection.candidates(world.size)
+  for named in candidates {
+    rival = candidates.first_where(other => other != named and left.has(other.name()))
+    expect find_gap(known, :group(named)) == rival.map(other => Gap.not_ruled_out(other))
+  }
+}

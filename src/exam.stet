@@ -37,6 +37,7 @@ spec fn is_forced(claimed: Statement, size: Int, products: [Product]) -> Bool {
 // Why a request was turned down. A refusal leaves the exam as it was.
 pub type Refusal =
   | no_such_element(Element)
+  | wrong_size
   | questions_are_over
   | still_asking
   | no_such_answer(Int)
@@ -144,6 +145,7 @@ pub fn Exam.defend(edit self, claimed: Statement, citations: [Int]) -> Verdict f
 
   if not @is_in_claim_mode() { fail Refusal.still_asking }
   if claimed.element_outside(@hidden) is some(element) { fail Refusal.no_such_element(element) }
+  if claimed is :group(named) and named.group().size != @hidden.size { fail Refusal.wrong_size }
   cited = @look_up(citations)
 
   proof evidence.only_truths_follow(@hidden, cited, claimed)

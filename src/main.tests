@@ -125,7 +125,9 @@ test "a student can't tell apart two groups that give the same answers" with sce
   ungraded: List<Text> = [
     "claim", "help", "rules", "groups", "ask a a", "identity p", "order a 6 by 3",
   ]
-  lines = questions + slips + too_early + ungraded
+  early_names: List<Text> = ["group D3", "group C6", "group Q8", "abelian", "nonabelian"]
+  ungraded_names: List<Text> = ["group Q8", "group D3 by 3", "group C6 by 3", "abelian by 3"]
+  lines = questions + slips + too_early + early_names + ungraded + ungraded_names
   expect transcript(28, lines) == transcript(cyclic_twin_seed(), lines)
 }
 
@@ -329,10 +331,74 @@ test "a group that needs three generators is shown to be abelian in 16 products"
   })
 }
 
+test "a name is graded only in claim mode, and only if it's listed at this size" with scenarios {
+  with_seed(each(28, 37), () => {
+    _ = receive("ann")
+    for line in ["group D3", "abelian", "nonabelian"] {
+      expect say("ann", line) == "error: first type claim by itself, which ends your questions"
+    }
+
+    _ = say("ann", "claim")
+    for line in ["group Q8", "group C2 x C3", "group banana"] {
+      expect say("ann", line) == "error: name a group of this size, try groups"
+    }
+  })
+}
+
+test "a group earns one credit, however it's spelled" with scenarios {
+  with_server(() => {
+    ask_and_claim("ann", "ab ba")
+    expect say("ann", "group s3 by 1 2") == "proved: the group is D3 (1 credit)"
+    expect say("ann", "claim group D3 by [1] [2]") == "proved: the group is D3 (already credited)"
+  })
+}
+
+test "orders can name a group without showing that it's nonabelian" with scenarios {
+  with_server(() => {
+    ask_and_claim("ann", "bb fa cc")
+    expect say("ann", "group D3 by 1 2")
+      == "unproved: the group is D3, but your citations don't show that it isn't C6 (rule 9)"
+    expect say("ann", "group D3 by 1 2 3") == "proved: the group is D3 (1 credit)"
+    expect say("ann", "nonabelian by 1 2 3")
+      == "unproved: the group is nonabelian, but your citations don't show a pair that fails to commute (rule 8)"
+    expect say("ann", "group C6 by 1 2 3") == """
+        f*f = f, so f is the identity.
+        b*b = f, so b has order 2.
+        c*c = f, so c has order 2.
+        C6 has 1 element of order 2.
+      false: it isn't true that the group is C6
+      """
+  })
+}
+
+test "a name needs every other group to be ruled out" with scenarios {
+  with_seed(5, () => {
+    ask_and_claim("ann", "dd jd hd db bd jb hb aa bb")
+    expect say("ann", "group c2xc4 by 1 2 3 4 5 6 7 8")
+      == "unproved: the group is C4 x C2, but your citations don't show that it isn't C8 (rule 9)"
+    expect say("ann", "group C4 x C2 by 1 2 3 4 5 6 7 8 9")
+      == "proved: the group is C4 x C2 (1 credit)"
+  })
+}
+
+test "a false name may be shown an order that the named group lacks" with scenarios {
+  with_seed(9, () => {
+    ask_and_claim("ann", "bb ab db")
+    expect say("ann", "group C4 by 1 2 3")
+      == "unproved: the group is C4, but your citations don't show that it isn't C2 x C2 (rule 9)"
+    expect say("ann", "group V4 by 1 2 3") == """
+        c*c = c, so c is the identity.
+        b*b = a, a*b = d, d*b = c, so b has order 4.
+        C2 x C2 has 0 elements of order 4.
+      false: it isn't true that the group is C2 x C2
+      """
+  })
+}
+
 test "the checking rules are published" with scenarios {
   with_server(() => {
     reply = say("ann", "rules")
-    for number in 1..=8 { expect reply.contains("\n  {number}. ") }
+    for number in 1..=9 { expect reply.contains("\n  {number}. ") }
 
     expect reply.ends_with(" don't count.\nok: those are the rules")
   })
@@ -768,6 +834,7 @@ fn typed(claimed: Statement) -> Text {
     :subgroup(members) => "subgroup {members.keys().sorted().map(name).join(" ")}"
     :abelian => "abelian"
     :nonabelian => "nonabelian"
+    :group(named) => "group {named.name()}"
   }
 }
 

@@ -41,7 +41,7 @@ fn is_shown_identity(size: Int, products: Map<(Int, Int), Int>, e: Int) -> Bool 
   any y in 0..size { products.get((e, y)) == y or products.get((y, e)) == y }
 }
 
-// Rules 4 to 8.
+// Rules 4 to 9.
 pub fn Facts.proves(self, claimed: Statement) -> Bool {
   match claimed {
     :identity(x) => is_shown_identity(@size, @products, x)
@@ -53,6 +53,7 @@ pub fn Facts.proves(self, claimed: Statement) -> Bool {
     }
     :abelian => @first_pair_not_shown() is none
     :nonabelian => @products.any(((x, y), xy) => @products.get((y, x)) is some(yx) and xy != yx)
+    :group(named) => @groups_left().all(name => name == named.name())
   }
 }
 
@@ -90,4 +91,45 @@ pub fn Facts.first_pair_not_shown(self) -> (Int, Int)? {
 
   pairs = List.filled_by(@size * @size, at => (at / @size, at % @size))
   pairs.first_where(pair => not shown.has(pair))
+}
+
+// Each listed group, whether it's abelian, and the orders of its elements, as textbooks give them.
+pub const listed: List<(Text, Bool, List<Int>)> = [
+  ("C4", true, [1, 2, 4, 4]),
+  ("C2 x C2", true, [1, 2, 2, 2]),
+  ("C6", true, [1, 2, 3, 3, 6, 6]),
+  ("D3", false, [1, 2, 2, 2, 3, 3]),
+  ("C8", true, [1, 2, 4, 4, 8, 8, 8, 8]),
+  ("C4 x C2", true, [1, 2, 2, 2, 4, 4, 4, 4]),
+  ("C2 x C2 x C2", true, [1, 2, 2, 2, 2, 2, 2, 2]),
+  ("D4", false, [1, 2, 2, 2, 2, 2, 4, 4]),
+  ("Q8", false, [1, 2, 4, 4, 4, 4, 4, 4]),
+  ("C9", true, [1, 3, 3, 9, 9, 9, 9, 9, 9]),
+  ("C3 x C3", true, [1, 3, 3, 3, 3, 3, 3, 3, 3]),
+  ("C10", true, [1, 2, 5, 5, 5, 5, 10, 10, 10, 10]),
+  ("D5", false, [1, 2, 2, 2, 2, 2, 5, 5, 5, 5]),
+  ("C12", true, [1, 2, 3, 3, 4, 4, 6, 6, 12, 12, 12, 12]),
+  ("C6 x C2", true, [1, 2, 2, 2, 3, 3, 6, 6, 6, 6, 6, 6]),
+  ("D6", false, [1, 2, 2, 2, 2, 2, 2, 2, 3, 3, 6, 6]),
+  ("Dic3", false, [1, 2, 3, 3, 4, 4, 4, 4, 4, 4, 6, 6]),
+  ("A4", false, [1, 2, 2, 2, 3, 3, 3, 3, 3, 3, 3, 3]),
+]
+
+// The names of the listed groups that rule 9 doesn't rule out.
+pub fn Facts.groups_left(self) -> List<Text> {
+  var proved = Map<Int, Int>()
+  for x in 0..@size {
+    for n in 1..=@size {
+      if @proves(:order(x, n)) { proved.increment(n) }
+    }
+  }
+
+  var left = List<Text>()
+  for (name, is_abelian, orders) in listed {
+    if orders.size != @size { continue }
+    if proved.any((n, count) => count > orders.count(order => order == n)) { continue }
+    if not @proves(if is_abelian { :nonabelian } else { :abelian }) { left.push(name) }
+  }
+
+  left
 }

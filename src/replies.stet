@@ -21,6 +21,7 @@ pub const help = """
     subgroup X Y ... by 1 2 ...  claim that these elements form a subgroup
     abelian by 1 2 ...           claim that the group is abelian
     nonabelian by 1 2 ...        claim that the group is nonabelian
+    group NAME by 1 2 ...        claim that it's this one of the listed groups
     groups                       list the groups that can be hidden at this size
     rules                        show how evidence is checked
     help                         list the commands
@@ -29,6 +30,8 @@ pub const help = """
   """
 
 pub const claim_mode = "ok: in claim mode, make your claims, or type help"
+
+const not_listed = "error: name a group of this size, try groups"
 
 const published_rules: Str = embed "rules.txt"
 
@@ -82,6 +85,7 @@ fn describe(claimed: Statement) -> Text {
     :subgroup(members) => "\{{members.keys().sorted().map(name).join(", ")}} is a subgroup"
     :abelian => "the group is abelian"
     :nonabelian => "the group is nonabelian"
+    :group(named) => "the group is {named.name()}"
   }
 }
 
@@ -94,6 +98,7 @@ fn describe_gap(gap: Gap) -> Text {
     :product_not_shown(left, right) => "what {name(left)}*{name(right)} is (rule 6)"
     :commuting_not_shown(x, y) => "that {name(x)} and {name(y)} commute (rule 7)"
     :noncommuting_not_shown => "a pair that fails to commute (rule 8)"
+    :not_ruled_out(other) => "that it isn't {other.name()} (rule 9)"
     :contradicted => panic("true answers contradicted a true statement")
   }
 }
@@ -105,6 +110,13 @@ fn explain(found: Counterexample) -> List<Text> {
     :not_closed(escape) => ["{equation(escape)}, and {name(escape.value)} isn't in the set."]
     :not_commuting(one_way, other_way) => ["{equation(one_way)}, but {equation(other_way)}."]
     :all_commuting(generated, mixed) => explain_commuting(generated, mixed)
+    :too_many(named, order, square, cycles) => {
+      allowed = (cycles.size - 1).with_noun("element", "elements")
+      var lines: List<Text> = [identity_test(square)]
+      lines += cycles.map(derive_order)
+      lines.push("{named.name()} has {allowed} of order {order}.")
+      lines
+    }
   }
 }
 
@@ -126,10 +138,17 @@ fn identity_test(square: Product) -> Text {
   "{equation(square)}, so {name(square.left)} {verb} the identity."
 }
 
-// Lists the products that lead from x to the last of its powers.
 fn derive_power(powers: Powers) -> Text {
+  derive(powers, "{name(powers[0])}^{powers.size} = {name(powers[powers.size - 1])}.")
+}
+
+fn derive_order(powers: Powers) -> Text {
+  derive(powers, "{name(powers[0])} has order {powers.size}.")
+}
+
+// Lists the products that lead from x to the last of its powers.
+fn derive(powers: Powers, conclusion: Str) -> Text {
   base = powers[0]
-  conclusion = "{name(base)}^{powers.size} = {name(powers[powers.size - 1])}."
   steps = List.filled_by(powers.size - 1, i => {
     equation(Product { left: powers[i], right: base, value: powers[i + 1] })
   })
@@ -186,6 +205,7 @@ fn row(size: group.GroupSize, entry: fn(Element) -> Element) -> Text {
 pub fn refusal(reason: Refusal) -> Text {
   match reason {
     :no_such_element(element) => "error: this group has no element {name(element)}"
+    :wrong_size => not_listed
     :questions_are_over => "error: the questions are over"
     :still_asking => "error: first type claim by itself, which ends your questions"
     :no_such_answer(number) => "error: there is no answer {number} to cite"
@@ -197,6 +217,7 @@ pub fn syntax_error(error: SyntaxError) -> Text {
     :unknown_command => "error: unknown command, try help"
     :not_a_name => "error: name each element by one of the letters in the greeting"
     :not_an_order => "error: an order is a whole number from 1 to {Int.max_value()}"
+    :not_a_group => not_listed
     :not_a_citation => "error: cite each answer by its number"
     :usage(form) => "error: write it as {form}"
   }

@@ -1,9 +1,10 @@
 // The published checking rules of rules.txt, as definitions for proofs. They say what follows from
 // what, and nothing about how to find it. The checker is proved to agree with them.
+import ./collection { Candidate }
 import ./commuting { Pairs }
 import ./deduction { Knowledge }
-import ./group { Element, Product }
-import ./statement { Statement }
+import ./group { Element, Group, Product }
+import ./statement { Order, Statement, count_of_order, elements, is_abelian }
 
 // Whether the rules lead from the cited products to the statement. What they lead to is what every
 // complete knowledge has.
@@ -56,7 +57,7 @@ pub spec fn obeys_associativity(known: Knowledge) -> Bool {
   }
 }
 
-// Rules 4 to 8.
+// Rules 4 to 9.
 pub spec fn proves(known: Knowledge, claimed: Statement) -> Bool {
   match claimed {
     :identity(x) => known.identity == x
@@ -64,6 +65,7 @@ pub spec fn proves(known: Knowledge, claimed: Statement) -> Bool {
     :subgroup(members) => proves_subgroup(known, members)
     :abelian => proves_abelian(known)
     :nonabelian => proves_nonabelian(known)
+    :group(named) => proves_group(known, named)
   }
 }
 
@@ -116,4 +118,21 @@ pub spec fn proves_nonabelian(known: Knowledge) -> Bool {
   any x in 0..known.size, y in 0..known.size {
     known.times(x, y) is some(xy) and known.times(y, x) is some(yx) and xy != yx
   }
+}
+
+pub spec fn proves_group(known: Knowledge, named: Candidate) -> Bool {
+  every other: Candidate {
+    if other != named and other.group().size == known.size { rules_out(known, other.group()) }
+  }
+}
+
+pub spec fn rules_out(known: Knowledge, listed: Group) -> Bool {
+  (any n: Order { count_proved(known, n) > count_of_order(listed, n) })
+    or (not is_abelian(listed) and proves_abelian(known))
+    or (is_abelian(listed) and proves_nonabelian(known))
+}
+
+// How many elements rule 5 proves to have this order.
+pub spec fn count_proved(known: Knowledge, n: Int) -> Int {
+  elements(known.size).count(x => proves_order(known, x, n))
 }

@@ -1,5 +1,6 @@
 // What a student can claim about a group, and what it means for such a statement to be true.
-import ./group { Element, Group }
+import ./collection { Candidate }
+import ./group { Element, Group, max_size }
 
 pub type Order = Int where it >= 1
 pub type Members = Set<Element> where not it.is_empty()
@@ -10,23 +11,26 @@ pub type Statement =
   | subgroup(members: Members)
   | abelian
   | nonabelian
+  | group(named: Candidate)
 
-// Whether the group has every element that the statement names.
+// Whether the group has every element that the statement names, and the size of any group that it
+// names.
 pub spec fn Statement.is_about(self, world: Group) -> Bool {
   match self {
     :identity(element) | :order(element, _) => world.has(element)
     :subgroup(members) => every member in members { world.has(member) }
     :abelian | :nonabelian => true
+    :group(named) => named.group().size == world.size
   }
 }
 
 pub fn Statement.element_outside(self, world: Group) -> Element? {
-  claim (result is none) == @is_about(world)
+  claim (result is none) == (@is_about(world) or self is :group(_))
 
   match self {
     :identity(element) | :order(element, _) => if world.has(element) { none } else { element }
     :subgroup(members) => members.keys().first_where(member => not world.has(member))
-    :abelian | :nonabelian => none
+    :abelian | :nonabelian | :group(_) => none
   }
 }
 
@@ -38,6 +42,7 @@ pub spec fn Statement.holds_in(self, world: Group) -> Bool {
     :subgroup(members) => is_subgroup(world, members)
     :abelian => is_abelian(world)
     :nonabelian => not is_abelian(world)
+    :group(named) => is_isomorphic(world, named.group())
   }
 }
 
@@ -64,6 +69,32 @@ pub spec fn is_closed(world: Group, members: Set<Element>) -> Bool {
 
 pub spec fn is_abelian(world: Group) -> Bool {
   every x in 0..world.size, y in 0..world.size { world.times(x, y) == world.times(y, x) }
+}
+
+pub type Renaming = [Element; max_size]
+
+// Whether two groups differ only in the names of their elements.
+pub spec fn is_isomorphic(world: Group, other: Group) -> Bool {
+  any there: Renaming, back: Renaming {
+    renames(world, other, there, back) and renames(other, world, back, there)
+  }
+}
+
+// Whether `there` takes each product of one group to a product of the other, and `back` undoes it.
+pub spec fn renames(world: Group, other: Group, there: Renaming, back: Renaming) -> Bool {
+  world.size == other.size
+    and (every x in 0..world.size { other.has(there[x]) and back[there[x]] == x })
+    and every x in 0..world.size, y in 0..world.size {
+      there[world.times(x, y)] == other.times(there[x], there[y])
+    }
+}
+
+pub spec fn count_of_order(world: Group, order: Int) -> Int {
+  elements(world.size).count(x => has_order(world, x, order))
+}
+
+pub spec fn elements(size: Int) -> [Element] {
+  if size <= 0 or size > max_size { [] } else { elements(size - 1) + [Element(size - 1)] }
 }
 
 pub spec fn power(world: Group, element: Element, exponent: Int) -> Element {

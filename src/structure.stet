@@ -23,9 +23,26 @@ pub fn powers_up_to(world: Group, element: Element, highest: Order) -> Powers {
   powers
 }
 
+// An element's powers, up to the identity.
+pub fn cycle(world: Group, element: Element) -> Powers {
+  proved require world.has(element)
+
+  powers_up_to(world, element, world.size)
+}
+
 // The order of each element.
 pub fn orders(world: Group) -> List<Int> {
-  List.filled_by(world.size, element => powers_up_to(world, element, world.size).size)
+  List.filled_by(world.size, element => cycle(world, element).size)
+}
+
+// The smallest order that's found more often than the group has elements of that order.
+pub fn surplus_order(found: [Int], listed: Group) -> Order? {
+  allowed = orders(listed)
+  for order in 1..listed.size + 1 {
+    if found.count(n => n == order) > allowed.count(n => n == order) { return order }
+  }
+
+  none
 }
 
 // The alphabetically first pair that doesn't commute.

@@ -136,6 +136,6 @@ pub proof fn only_truths_follow(world: Group, cited: [Product], claimed: Stateme
     :identity(_) => {}
     :order(x, n) => rule_five_is_sound(known, world, x, n)
     :subgroup(members) => known_closure_is_enough(known, members)
-    :abelian | :nonabelian => {}
+    :abelian | :nonabelian | :group(_) => {}
   }
 }
