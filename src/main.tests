@@ -419,6 +419,41 @@ test "the exam ends with the whole table, and no claim is heard after it" with s
   })
 }
 
+test "the example of a missed claim is the name, or else whether it's abelian" with scenarios {
+  with_server(() => {
+    ask_and_claim("ann", "ab ba")
+    _ = say("ann", "group s3 by 1 2")
+    expect say("ann", "reveal") == """
+      {d3_table}
+        You proved that the group is D3.
+        Your answers could have proved 1 more claim, such as: the group is nonabelian.
+      bye: you earned 1 credit
+      """
+
+    expect pipe_in("ask b b\nask f a\nask c c\n").ends_with("""
+        Your input ended.
+      {d3_table}
+        Your answers could have proved 8 more claims, such as: the group is D3.
+      bye: you earned 0 credits
+
+      """)
+  })
+}
+
+test "a subgroup is the example only once the name and abelian have been proved" with scenarios {
+  (claims, example) = each(
+    ("help", "the group is C4"),
+    ("abelian by 1 2 3", "the group is C4"),
+    ("group C4 by 1 2 3 4", "the group is abelian"),
+    ("abelian by 1 2 3\ngroup C4 by 1 2 3 4", `{a, b, c, d} is a subgroup`),
+  )
+  with_seed(9, () => {
+    ask_and_claim("ann", "bb ab db cb")
+    _ = say("ann", claims)
+    expect say("ann", "reveal").contains(", such as: {example}.\n")
+  })
+}
+
 test "students who sit at once can cite only their own answers" with scenarios {
   with_server(() => {
     questions = ["ask f a", "ask a a", "help"]

@@ -1,12 +1,15 @@
 // What a student is shown when the exam is over.
+import ./collection
 import ./deduction
 import ./evidence
 import ./group { Element, Group, Product }
 import ./statement { Members, Statement }
+import ./structure
 
 pub data Report { revealed: Group, answers: List<Product>, credited: List<Statement> }
 
-// The statements that the student's answers would have proved, had the student claimed them.
+// The statements that the student's answers would have proved, had the student claimed them. The
+// one that's given as an example comes last.
 pub fn Report.missed(self) -> List<Statement> {
   known = deduction.deduce(@revealed.size, @answers)
   var missed = List<Statement>()
@@ -20,7 +23,7 @@ pub fn Report.missed(self) -> List<Statement> {
 }
 
 // A shutdown makes every student's report at once, so this skips the thousands of subsets that
-// aren't subgroups, which no answers could prove.
+// aren't subgroups, and the wrong names, which no answers could prove.
 fn for_each_candidate(revealed: Group, visit: fn(Statement)) {
   size = revealed.size
   elements = List.filled_by(size, element => Element(element))
@@ -33,6 +36,12 @@ fn for_each_candidate(revealed: Group, visit: fn(Statement)) {
     if not is_closed(revealed, subset) { continue }
     chosen = Set.of(elements.filter(element => includes(subset, element)))
     if Members.of(chosen) is some(members) { visit(:subgroup(members)) }  // All but the empty set.
+  }
+
+  visit(if structure.noncommuting_pair(revealed) is none { :abelian } else { :nonabelian })
+  orders = structure.orders(revealed)
+  for named in collection.candidates(size) {
+    if structure.surplus_order(orders, named.group()) is none { visit(:group(named)) }
   }
 }
 

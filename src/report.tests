@@ -1,5 +1,5 @@
 import random
-import ./collection
+import ./plain_rules { Facts }
 
 fn sixes() -> Group { Group.of(6, (x, y) => (x + y) % 6) else panic("not a group") }
 
@@ -15,9 +15,9 @@ test "what was credited isn't missed" {
   expect report.missed() == [:order(0, 1), :order(3, 2), subgroup([0])]
 }
 
-test "a generator's powers prove the identity, six orders and four subgroups" {
+test "a generator's powers prove the identity, six orders, four subgroups, abelian and C6" {
   answers = List.filled_by(6, x => sixes().product(x, 1))
-  expect Report { revealed: sixes(), answers, credited: [] }.missed().size == 11
+  expect Report { revealed: sixes(), answers, credited: [] }.missed().size == 13
 }
 
 test "the missed subgroups are those that trying every subset finds" (seed: u64) {
@@ -34,4 +34,18 @@ test "the missed subgroups are those that trying every subset finds" (seed: u64)
   missed = Report { revealed, answers, credited: [] }.missed()
   expect missed.filter(claimed => claimed is :subgroup(_))
     == claims.filter(claimed => evidence.find_gap(known, claimed) is none)
+}
+
+test "abelian, nonabelian and the name are missed just if the plain rules prove them" (seed: u64) {
+  revealed = collection.draw(seed).group
+  size = revealed.size
+  var rng = random.stream(seed, 1)
+  answers = List.filled_by(size + 2, _ => revealed.product(rng.below(size), rng.below(size)))
+
+  var claims: List<Statement> = [:abelian, :nonabelian]
+  claims += collection.candidates(size).map(named => Statement.group(named))
+  facts = Facts(size, answers)
+  missed = Report { revealed, answers, credited: [] }.missed()
+  expect missed.filter(claimed => claims.has(claimed))
+    == claims.filter(claimed => facts.proves(claimed))
 }
