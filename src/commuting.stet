@@ -6,20 +6,35 @@ import ./group { Element, max_size }
 pub type Pairs = [[Bool; max_size]; max_size]
 
 pub fn shown_pairs(known: Knowledge) -> Pairs {
-  var shown: Pairs = [[false; max_size]; max_size]
+  var shown = direct_pairs(known)
   while add_pairs(known, edit shown) {}
 
   shown
 }
 
-// Tries each pair once, and returns whether any was added.
+// Each element with itself, and those whose products are known to be equal.
+fn direct_pairs(known: Knowledge) -> Pairs {
+  var shown: Pairs = [[false; max_size]; max_size]
+  for x in 0..known.size {
+    for y in 0..known.size {
+      shown[x][y] = x == y or (known.times(x, y) is some(value) and known.times(y, x) == value)
+    }
+  }
+
+  shown
+}
+
+// Tries each x with each known product once, and returns whether that added a pair.
 fn add_pairs(known: Knowledge, edit shown: Pairs) -> Bool {
   var has_added = false
   for x in 0..known.size {
-    for y in 0..known.size {
-      if not shown[x][y] and follows_in_one_step(known, shown, x, y) {
-        shown[x][y] = true
-        has_added = true
+    for u in 0..known.size {
+      if not shown[x][u] { continue }
+      for v in 0..known.size {
+        if shown[x][v] and known.times(u, v) is some(y) and not shown[x][y] {
+          add_pair(edit shown, x, y)
+          has_added = true
+        }
       }
     }
   }
@@ -27,10 +42,7 @@ fn add_pairs(known: Knowledge, edit shown: Pairs) -> Bool {
   has_added
 }
 
-fn follows_in_one_step(known: Knowledge, shown: Pairs, x: Element, y: Element) -> Bool {
-  if x == y or shown[y][x] { return true }
-  if known.times(x, y) is some(value) and known.times(y, x) == value { return true }
-  any u in 0..known.size {
-    shown[x][u] and any v in 0..known.size { shown[x][v] and known.times(u, v) == y }
-  }
+fn add_pair(edit shown: Pairs, x: Element, y: Element) {
+  shown[x][y] = true
+  shown[y][x] = true
 }

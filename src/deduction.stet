@@ -59,11 +59,16 @@ pub fn deduce(size: GroupSize, cited: [Product]) -> Knowledge {
     known.learn(product)
   }
 
-  while known.next_product() is some(product) {
+  // A shutdown deduces for every student at once, so each search carries on from the last one's
+  // cell, and starts again only when it reaches the end of the table.
+  var row: Element = 0, column: Element = 0
+  while (known.next_product(row, column) else known.next_product(0, 0)) is some(product) {
     decreases known.empty_cells()
     invariant known.is_on_track(cited, cited.size)
 
     known.learn(product)
+    row = product.left
+    column = product.right
   }
 
   known
@@ -91,8 +96,9 @@ fn Knowledge.learn(edit self, product: Product) {
   if product.value == product.left { @identity = product.right }
 }
 
-// Finds a product that isn't known yet, and follows in one step from those that are.
-fn Knowledge.next_product(self) -> Product? {
+// Finds a product that isn't known yet, and follows in one step from those that are. It looks only
+// from the given cell on.
+fn Knowledge.next_product(self, row: Element, column: Element) -> Product? {
   claim every world: Group {
     if @is_true_of(world) and result is some(product) { world.confirms(product) }
   }
@@ -104,11 +110,11 @@ fn Knowledge.next_product(self) -> Product? {
   }
 
   claim if result is some(product) { @times(product.left, product.right) is none }
-  claim if result is none { @is_stuck() }
+  claim if result is none and row == 0 and column == 0 { @is_stuck() }
 
-  for left in 0..@size {
+  for left in row..@size {
     for right in 0..@size {
-      if @times(left, right) is not none { continue }
+      if (left == row and right < column) or @times(left, right) is not none { continue }
       deduced =
         @by_identity(left, right) else @by_inverses(left, right) else @by_associativity(left, right)
       if deduced is some(value) { return Product { left, right, value } }
@@ -146,17 +152,19 @@ fn Knowledge.by_associativity(self, left: Element, right: Element) -> Element? {
 
   claim if result is none { not @can_move_brackets(left, right) }
 
-  for u in 0..@size {
-    for v in 0..@size {
-      // (u * v) * right = u * (v * right)
-      if @times(u, v) == left and @times(v, right) is some(w) and @times(u, w) is some(value) {
-        return value
-      }
+  // (u * v) * right = u * (v * right)
+  for v in 0..@size {
+    w = @times(v, right) else continue
+    for u in 0..@size {
+      if @times(u, v) == left and @times(u, w) is some(value) { return value }
+    }
+  }
 
-      // left * (u * v) = (left * u) * v
-      if @times(u, v) == right and @times(left, u) is some(w) and @times(w, v) is some(value) {
-        return value
-      }
+  // left * (u * v) = (left * u) * v
+  for u in 0..@size {
+    w = @times(left, u) else continue
+    for v in 0..@size {
+      if @times(u, v) == right and @times(w, v) is some(value) { return value }
     }
   }
 

@@ -33,7 +33,7 @@ fn for_each_candidate(revealed: Group, visit: fn(Statement)) {
   }
 
   for subset in 0..(1 << size) {
-    if not is_closed(revealed, subset) { continue }
+    if not includes(subset, revealed.identity) or not is_closed(revealed, subset) { continue }
     chosen = Set.of(elements.filter(element => includes(subset, element)))
     if Members.of(chosen) is some(members) { visit(:subgroup(members)) }  // All but the empty set.
   }
