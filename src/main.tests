@@ -395,6 +395,15 @@ test "a false name may be shown an order that the named group lacks" with scenar
   })
 }
 
+test "help lists the commands that are about the whole group" with scenarios {
+  with_server(() => {
+    reply = say("ann", "help")
+    for form in ["groups ", "group NAME by ", "abelian by ", "nonabelian by "] {
+      expect reply.contains("\n  {form}")
+    }
+  })
+}
+
 test "the checking rules are published" with scenarios {
   with_server(() => {
     reply = say("ann", "rules")
@@ -639,11 +648,12 @@ table Interruption | notice: Str {
   end_of_input     | "  Your input ended.\n"
 }
 
-// The lines of an exam that earns three credits and is then ended, among slips of every kind.
+// The lines of an exam that earns five credits and is then ended, among slips of every kind.
 fn untidy_exam(edit rng: random.Rng) -> List<Text> {
-  questions: List<Text> = ["ask b b", "ask f a", "claim"]
+  questions: List<Text> = ["ask b b", "ask f a", "ask a b", "ask b a", "claim"]
   claims: List<Text> = ["identity f by 2", "order b 2 by 1 2", "subgroup b f by 1 2"]
-  var lines = questions + claims + ["reveal", "ask a a"]
+  about_the_group: List<Text> = ["group D3 by 3 4", "nonabelian by 3 4"]
+  var lines = questions + claims + about_the_group + ["reveal", "ask a a"]
   slips: List<Text> = ["", " \t", "help", "aks a b", "order a 6", "ask a a"]
   for _ in 0..rng.below(5) {
     width = [0, 0, 1024, 1025, 20_000][rng.below(5)]
@@ -726,11 +736,20 @@ fn Revealed.order(self, x: Str) -> Int {
 
 fn Revealed.makes_true(self, statement: Str) -> Bool {
   words = statement.words().list()
+  elements = @rows[0][1..]
   match words {
-    ["identity", e] => @rows[0][1..].all(x => @times(e, x) == x)
+    ["identity", e] => elements.all(x => @times(e, x) == x)
     ["order", x, n] => n.to_int() == @order(x)
+    ["abelian"] => elements.all(x => elements.all(y => @times(x, y) == @times(y, x)))
+    ["nonabelian"] => not @makes_true("abelian")
+    ["group", ..] => elements.map(x => @order(x)).sorted() == orders_named_in(statement)
     else => words[1..].all(x => words[1..].all(y => words.has(@times(x, y))))
   }
+}
+
+fn orders_named_in(statement: Str) -> List<Int> {
+  entry = plain_rules.listed.first_where(entry => statement == "group {entry.0}")
+  (entry else panic("no such group")).2
 }
 
 // The products that a reply shows, each written as in "a*b = c".
@@ -747,7 +766,7 @@ fn Revealed.bears_out(self, reply: Str) -> Bool {
 
 // Whether the products in the reply are enough to refute the statement, without the table. An
 // element is the identity just if it's its own square.
-fn refutes(reply: Str, statement: Str) -> Bool {
+fn refutes(reply: Str, statement: Str, size: Int = 6) -> Bool {
   shown = Map.of(products_in(reply), ((x, y, value)) => ((x, y), value))
   words = statement.words().map(word => "{word}")
   match words {
@@ -762,6 +781,9 @@ fn refutes(reply: Str, statement: Str) -> Bool {
 
       shown.get((power, power)) is some(square) and square != power
     }
+    ["abelian"] => shown.any(((x, y), xy) => shown.get((y, x)) is some(yx) and xy != yx)
+    ["nonabelian"] => facts_in(reply, size).proves(:abelian)
+    ["group", ..] => facts_in(reply, size).groups_left().all(left => statement != "group {left}")
     else => shown.any(((x, y), value) => words.has(x) and words.has(y) and not words.has(value))
   }
 }
@@ -772,6 +794,9 @@ test "the audit isn't satisfied by products that leave the claim open" {
   expect not refutes("a*a = d, f*f = f", "order a 6")
   expect not refutes("a*a = d, d*a = f, f*f = f", "order a 3")
   expect not refutes("b*a = c, b*b = f", "subgroup f b")
+  expect not refutes("a*b = g, b*c = a", "abelian")
+  expect not refutes("a*a = d, d*a = f", "nonabelian")
+  expect not refutes("f*f = f, b*b = f", "group C6")
 }
 
 test "a whole exam stands up to the table that's revealed" (seed: u64) with scenarios {
@@ -803,7 +828,11 @@ test "a whole exam stands up to the table that's revealed" (seed: u64) with scen
     }
 
     // Then she guesses, and cites nothing.
-    var guesses = List<Text>()
+    var guesses: List<Text> = ["abelian", "nonabelian"]
+    for (listed, _, orders) in plain_rules.listed {
+      if orders.size == elements.size { guesses.push("group {listed}") }
+    }
+
     for x in elements {
       guesses.push("identity {x}")
       guesses.push("order {x} {rng.between(1, 13)}")
@@ -819,9 +848,57 @@ test "a whole exam stands up to the table that's revealed" (seed: u64) with scen
         expect verdict.starts_with("unproved: ")
       } else {
         expect verdict.contains("\nfalse: ") and revealed.bears_out(verdict)
-        expect refutes(verdict, guesses[i])
+        expect refutes(verdict, guesses[i], elements.size)
       }
     }
+  })
+}
+
+// The lines that a false name has to get.
+fn Revealed.refutation(self, named: Str, orders: [Int]) -> List<Text> {
+  elements = @rows[0][1..]
+  e = elements.first_where(x => @order(x) == 1) else panic("no identity")
+  for n in 1..=elements.size {
+    allowed = orders.count(order => order == n)
+    found = elements.filter(x => @order(x) == n)
+    if found.size <= allowed { continue }
+
+    var lines: List<Text> = ["  {e}*{e} = {e}, so {e} is the identity."]
+    for x in found[..allowed + 1] {
+      var steps = List<Text>(), power = copy x
+      while power != e {
+        steps.push("{power}*{x} = {@times(power, x)}")
+        power = @times(power, x)
+      }
+
+      lines.push("  {steps.join(", ")}, so {x} has order {n}.")
+    }
+
+    lines.push("  {named} has {allowed} element{if allowed == 1 { "" } else { "s" }} of order {n}.")
+    lines.push("false: it isn't true that the group is {named}")
+    return lines
+  }
+
+  panic("the name is right")
+}
+
+fn first_seed_that_hides(wanted: Str) -> u64 {
+  for seed in 0..1000 {
+    if collection.draw(u64(seed)).name == wanted { return u64(seed) }
+  }
+
+  panic("no such seed")
+}
+
+test "each group refutes each other name by its smallest surplus order" with scenarios {
+  (hidden, _, hidden_orders) = plain_rules.listed[each(0..plain_rules.listed.size)]
+  others =
+    plain_rules.listed.filter(other => other.0 != hidden and other.2.size == hidden_orders.size)
+  with_seed(first_seed_that_hides(hidden), () => {
+    ask_and_claim("ann", "")
+    verdicts = others.map(other => say("ann", "group {other.0}"))
+    revealed = Revealed.parse(say("ann", "reveal"))
+    expect verdicts == others.map(other => revealed.refutation(other.0, other.2).join("\n"))
   })
 }
 
@@ -873,6 +950,15 @@ fn typed(claimed: Statement) -> Text {
   }
 }
 
+fn statement_about_the_group(hidden: Group, edit rng: random.Rng) -> Statement {
+  candidates = collection.candidates(hidden.size)
+  match rng.below(4) {
+    0 => :abelian
+    1 => :nonabelian
+    else => :group(candidates[rng.below(candidates.size)])
+  }
+}
+
 // A statement about the powers of one element, which is true more often than not.
 fn likely_statement(hidden: Group, edit rng: random.Rng) -> Statement {
   base: Element = rng.below(hidden.size)
@@ -901,7 +987,7 @@ test "a whole exam goes as a plain model says" (seed: u64) with scenarios {
     truth = whole_table(hidden)
     var rng = random.stream(seed, 1), model = ModelExam { hidden }
     expect status_line(receive("ann")).starts_with("ready: {model.questions_left()} questions")
-    for step in 0..50 {
+    for step in 0..65 {
       if rng.chance(0.03) {
         model.has_stopped_asking = true
         expect say("ann", "claim").starts_with("ok: in claim mode")
@@ -910,7 +996,12 @@ test "a whole exam goes as a plain model says" (seed: u64) with scenarios {
         y: Element = rng.below(hidden.size)
         expect say("ann", "ask {name(x)} {name(y)}").starts_with(model.ask(x, y))
       } else {
-        claimed = likely_statement(hidden, edit rng)
+        claimed = if rng.chance(0.3) {
+          statement_about_the_group(hidden, edit rng)
+        } else {
+          likely_statement(hidden, edit rng)
+        }
+
         var citations = List.filled_by(model.answers.size, i => i + 1).filter(_ => rng.chance(0.8))
         if rng.chance(0.05) { citations.push(model.answers.size + 1) }
         rng.shuffle(edit citations)

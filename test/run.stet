@@ -44,7 +44,12 @@ fn sit_exam(port: net.Port) {
   _ = say(edit connection, "subgroup {elements} by{citations}".pad_end(1024), "proved:")
   _ = say(edit connection, "order f 12 by{citations}", "proved:")
   _ = say(edit connection, "order f {Int.max_value()}", "false:")
-  farewell = say(edit connection, "reveal", "bye: you earned 2 credits")
+  _ = say(edit connection, "groups", "ok:")
+  _ = say(edit connection, "abelian by{citations}", "proved:")
+  _ = say(edit connection, "group C12 by{citations}", "proved:")
+  _ = say(edit connection, "nonabelian by{citations}", "false:")
+  _ = say(edit connection, "group Dic3 by{citations}", "false:")
+  farewell = say(edit connection, "reveal", "bye: you earned 4 credits")
   if farewell.count(line => line.contains(" | ")) != 13 { panic("the table isn't whole") }
 }
 
@@ -56,6 +61,9 @@ fn send_heaviest_lines(port: net.Port) {
     "*".repeat(1024),
     "identity a by " + "[]".repeat(505),
     "subgroup" + " a".repeat(508),
+    "group " + "x".repeat(1018),
+    "group " + "*".repeat(1018),
+    "group " + "x*".repeat(509),
   ] {
     student.connection.send("{line}\n".repeat(200))
     for _ in 0..200 { _ = read_reply(edit student.connection) }
