@@ -1,6 +1,11 @@
 // Generates the groups that can be hidden, and draws one for an exam.
+part proofs/collection
+
 import random
 import ./group { Element, Group, GroupSize }
+import ./isomorphism
+import ./statement { Order, Renaming, count_of_order, is_isomorphic, renames }
+import ./structure
 
 pub data NamedGroup { name: Text, title: Text, group: Group }
 
@@ -35,33 +40,88 @@ type Position = Int where 0 <= it < all.size
 pub fn Candidate.name(self) -> Text { all[@position].name }
 
 // Its table, before any shuffling.
-pub fn Candidate.group(self) -> Group { all[@position].group }
+pub fn Candidate.group(self) -> read Group { all[@position].group }
+
+pub fn Candidate.size(self) -> GroupSize { all[@position].group.size }
+
+// Without this and its claim, a proof that uses rule 9 has to show again that each table is a
+// group.
+pub spec fn Candidate.count_of_order(self, order: Int) -> Int {
+  opaque
+
+  claim 0 <= result <= @size()
+
+  count_of_order(@group(), order)
+}
 
 // The groups that `groups` lists, in its order.
 pub fn candidates(size: GroupSize) -> List<Candidate> {
+  claim every candidate: Candidate { result.has(candidate) == (candidate.size() == size) }
+
   var listed = List<Candidate>()
   for position, named in all {
+    invariant every candidate: Candidate {
+      listed.has(candidate) == (candidate.position < position and candidate.size() == size)
+    }
+
     if named.group.size == size { listed.push(Candidate { position }) }
   }
 
   listed
 }
 
+// Whether this is one of the groups that can be hidden, however its elements are named.
+pub spec fn is_listed(world: Group) -> Bool {
+  opaque
+
+  any candidate: Candidate { is_isomorphic(world, candidate.group()) }
+}
+
 // Chooses a group and shuffles its names. The same seed gives the same table.
 pub fn draw(seed: u64) -> NamedGroup {
+  claim is_listed(result.group)
+
   var rng = random.new(seed)
-  chosen = all[rng.below(all.size)]
-  NamedGroup { ..chosen, group: shuffled(chosen.group, edit rng) }
+  chosen = Candidate { position: rng.below(all.size) }
+  NamedGroup { ..all[chosen.position], group: shuffled(chosen.group(), edit rng) }
 }
 
 fn shuffled(original: Group, edit rng: random.Rng) -> Group {
+  claim is_isomorphic(result, original)
+
   var old_names = List.filled_by(original.size, element => Element(element))
+  spec in_order = old_names
   rng.shuffle(edit old_names)
+  proof permutation_distinct(old_names, in_order, x => x)
+  prove every x in 0..original.size { in_order[x] == x and old_names.has(x) }
+  renamed(original, old_names)
+}
 
-  var new_names: [Element; group.max_size] = [0; group.max_size]
-  for new_name, old_name in old_names { new_names[old_name] = new_name }
+fn renamed(original: Group, old_names: [Element]) -> Group {
+  proved require old_names.size == original.size and old_names.all_distinct(x => x)
+  proved require every x in 0..original.size { old_names.has(x) }
+  proved require every x in old_names { original.has(x) }
+  claim is_isomorphic(result, original)
 
-  build(original.size, (x, y) => new_names[original.times(old_names[x], old_names[y])])
+  var to_new: Renaming = [0; group.max_size], to_old: Renaming = [0; group.max_size]
+  for new_name, old_name in old_names {
+    invariant every x in 0..new_name { to_old[x] == old_names[x] and to_new[old_names[x]] == x }
+
+    to_new[old_name] = new_name
+    to_old[new_name] = old_name
+  }
+
+  prove every x in 0..original.size { original.has(to_old[x]) and to_new[to_old[x]] == x }
+  prove every x in 0..original.size { original.has(to_new[x]) and to_old[to_new[x]] == x }
+  built = build(original.size, (x, y) => to_new[original.times(to_old[x], to_old[y])])
+  prove built.size == original.size
+  prove every x in 0..built.size, y in 0..built.size {
+    built.times(x, y) == to_new[original.times(to_old[x], to_old[y])]
+  }
+
+  prove renames(built, original, to_old, to_new)
+  prove renames(original, built, to_new, to_old)
+  built
 }
 
 fn build(size: GroupSize, multiply: fn(Element, Element) -> Element) -> Group {

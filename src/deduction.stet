@@ -160,6 +160,10 @@ fn Knowledge.by_associativity(self, left: Element, right: Element) -> Element? {
     }
   }
 
+  prove every u in 0..@size, v in 0..@size {
+    if @times(u, v) == left and @times(v, right) is some(w) { @times(u, w) is none }
+  }
+
   // left * (u * v) = (left * u) * v
   for u in 0..@size {
     w = @times(left, u) else continue

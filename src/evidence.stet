@@ -6,8 +6,11 @@ import ./collection { Candidate }
 import ./commuting
 import ./deduction { Knowledge }
 import ./group { Element, Group, Product }
+import ./isomorphism
 import ./rules
-import ./statement { Members, Order, Statement, has_order, is_subgroup, power }
+import ./statement {
+  Members, Order, Statement, count_of_order, has_order, is_isomorphic, is_subgroup, power,
+}
 import ./structure
 import ./theorems
 
@@ -24,7 +27,9 @@ pub type Gap =
 // Whether the statement is true in every group that the knowledge could have come from.
 pub spec fn establishes(known: Knowledge, claimed: Statement) -> Bool {
   every world: Group {
-    if known.is_true_of(world) and claimed.is_about(world) { claimed.holds_in(world) }
+    if known.is_true_of(world) and claimed.is_about(world) and claimed.is_judged_in(world) {
+      claimed.holds_in(world)
+    }
   }
 }
 
@@ -191,6 +196,14 @@ fn subgroup_gap(known: Knowledge, members: Members) -> Gap? {
 }
 
 fn abelian_gap(known: Knowledge) -> Gap? {
+  claim (result is none) == rules.proves_abelian(known)
+  claim result != :contradicted
+  claim every world: Group {
+    if result is none and known.is_true_of(world) { statement.is_abelian(world) }
+  } by {
+    commuting.rule_seven_is_sound(known, world)
+  }
+
   shown = commuting.shown_pairs(known)
   for x in 0..known.size {
     for y in 0..known.size {
@@ -202,6 +215,9 @@ fn abelian_gap(known: Knowledge) -> Gap? {
 }
 
 fn nonabelian_gap(known: Knowledge) -> Gap? {
+  claim (result is none) == rules.proves_nonabelian(known)
+  claim result != :contradicted
+
   for x in 0..known.size {
     for y in 0..known.size {
       one_way = known.times(x, y) else continue
@@ -214,23 +230,79 @@ fn nonabelian_gap(known: Knowledge) -> Gap? {
 }
 
 fn group_gap(known: Knowledge, named: Candidate) -> Gap? {
-  orders = proved_orders(known)
-  meets_rule_seven = abelian_gap(known) is none
-  meets_rule_eight = nonabelian_gap(known) is none
-  for other in collection.candidates(known.size) {
-    if other == named or structure.surplus_order(orders, other.group()) is not none { continue }
-    is_abelian = structure.noncommuting_pair(other.group()) is none
-    is_ruled_out = if is_abelian { meets_rule_eight } else { meets_rule_seven }
-    if not is_ruled_out { return :not_ruled_out(other) }
+  claim result != :contradicted
+  claim if result is none { rules.proves_group(known, named) }
+  claim every world: Group {
+    if known.is_true_of(world) and rules.proves_group(known, named) { result is none }
+  }
+
+  claim every world: Group {
+    if result is none and known.is_true_of(world) and collection.is_listed(world) {
+      is_isomorphic(world, named.group())
+    }
+  } by {
+    rule_nine_is_sound(known, world, named)
+  }
+
+  found = Findings {
+    orders: proved_orders(known),
+    is_abelian: abelian_gap(known) is none,
+    is_nonabelian: nonabelian_gap(known) is none,
+  }
+
+  prove found.are_from(known)
+  candidates = collection.candidates(known.size)
+  for at, other in candidates {
+    invariant every earlier in candidates[..at] {
+      earlier == named or rules.rules_out(known, earlier)
+    }
+
+    if other != named and not found.rule_out(other) { return :not_ruled_out(other) }
   }
 
   none
 }
 
+// What rules 5, 7 and 8 prove, which is all that rule 9 goes by.
+type Findings { orders: List<Int>, is_abelian: Bool, is_nonabelian: Bool }
+
+fn Findings.rule_out(self, other: Candidate) -> Bool {
+  claim every known: Knowledge {
+    if result and @are_from(known) { rules.rules_out(known, other) }
+  }
+
+  claim every known: Knowledge, world: Group {
+    if @are_from(known)
+        and known.is_true_of(world)
+        and other.size() == known.size
+        and rules.rules_out(known, other) {
+      result
+    }
+  }
+
+  if structure.surplus_order(@orders, other.group()) is not none { return true }
+  prove every known: Knowledge, world: Group, n: Order {
+    if @are_from(known) and known.is_true_of(world) and other.size() == known.size {
+      rules.count_proved(known, n) <= other.count_of_order(n)
+    }
+  } by {
+    prove rules.count_proved(known, n) == structure.tally(@orders, n)
+    prove every order in @orders { order <= other.size() }
+    prove structure.tally(@orders, n) <= count_of_order(other.group(), n)
+  }
+
+  if structure.noncommuting_pair(other.group()) is none { @is_nonabelian } else { @is_abelian }
+}
+
 // The orders of those elements for which rule 5 proves one.
 fn proved_orders(known: Knowledge) -> List<Int> {
+  claim every n in result { n <= known.size }
+  claim counts_proved_orders(result, known, known.size)
+
   var orders = List<Int>()
   for element in 0..known.size {
+    invariant counts_proved_orders(orders, known, element)
+
     if proved_order(known, element) is some(order) { orders.push(order) }
   }
 
@@ -238,6 +310,16 @@ fn proved_orders(known: Knowledge) -> List<Int> {
 }
 
 fn proved_order(known: Knowledge, element: Element) -> Order? {
+  claim if result is some(n) { n <= known.size and rules.proves_order(known, element, n) }
+  claim every world: Group, n: Order {
+    if known.is_true_of(world) and world.has(element) and rules.proves_order(known, element, n) {
+      result == n
+    }
+  } by {
+    rule_five_is_sound(known, world, element, n)
+    theorems.order_is_at_most_size(world, element, n)
+  }
+
   for order in 1..known.size + 1 {
     if order_gap(known, element, order) is none { return order }
   }

@@ -1,11 +1,12 @@
 // One student's exam: the hidden group, and what the student has done so far.
+import ./collection { Candidate }
 import ./counterexample { Counterexample }
 import ./deduction
 import ./evidence { Gap }
 import ./group { Element, Group, Product }
 import ./report { Report }
 import ./rules
-import ./statement { Statement }
+import ./statement { Statement, is_isomorphic }
 
 // An exam is unique, so that nobody can get extra answers out of a copy.
 pub unique type Exam {
@@ -15,6 +16,7 @@ pub unique type Exam {
   pub readonly credited: List<Statement> = [],
 }
   claim every method { @hidden == old @hidden }
+  claim collection.is_listed(@hidden)
   claim @hidden.agrees_with(@answers)
   claim @answers.size <= @hidden.size + spare_questions
   // There's no way back from claim mode, whose verdicts give away more of the table.
@@ -27,10 +29,13 @@ pub unique type Exam {
   claim every claimed in @credited { is_forced(claimed, @hidden.size, @answers) }
   claim every i in 0..@credited.size, j in 0..i { @credited[i] != @credited[j] }
 
-// Whether the statement is true in every group of this size that has these products.
+// Whether the statement is true in every group of this size that has these products. A name is
+// judged only among the listed groups.
 spec fn is_forced(claimed: Statement, size: Int, products: [Product]) -> Bool {
   every world: Group {
-    if world.size == size and world.agrees_with(products) { claimed.holds_in(world) }
+    if world.size == size and world.agrees_with(products) and claimed.is_judged_in(world) {
+      claimed.holds_in(world)
+    }
   }
 }
 
@@ -51,6 +56,7 @@ pub type Verdict = proved | proved_again | unproved(Gap) | refuted(Counterexampl
 const spare_questions = 2
 
 pub fn Exam.new(hidden: Group) -> Exam {
+  proved require collection.is_listed(hidden)
   claim result.hidden == hidden and result.answers.is_empty() and result.credited.is_empty()
   claim result.questions_left() == hidden.size + 2
 
@@ -137,15 +143,32 @@ pub fn Exam.defend(edit self, claimed: Statement, citations: [Int]) -> Verdict f
   // A proof would have been right whichever group had given the cited answers.
   claim if succeeds and result is :proved | :proved_again {
     every world: Group {
-      if world.size == @hidden.size and citations.all(n => world.confirms(@answers[n - 1])) {
+      if world.size == @hidden.size
+          and citations.all(n => world.confirms(@answers[n - 1]))
+          and claimed.is_judged_in(world) {
         claimed.holds_in(world)
       }
     }
   }
 
+  // A name is never accepted while another listed group could have given the cited answers.
+  claim every world: Group, other: Candidate, named: Candidate {
+    if succeeds
+        and result is :proved | :proved_again
+        and claimed == :group(named)
+        and world.size == @hidden.size
+        and is_isomorphic(world, other.group())
+        and citations.all(n => world.confirms(@answers[n - 1])) {
+      other == named
+    }
+  } by {
+    prove collection.is_listed(world)
+    collection.has_one_name(world, other, named)
+  }
+
   if not @is_in_claim_mode() { fail Refusal.still_asking }
   if claimed.element_outside(@hidden) is some(element) { fail Refusal.no_such_element(element) }
-  if claimed is :group(named) and named.group().size != @hidden.size { fail Refusal.wrong_size }
+  if claimed is :group(named) and named.size() != @hidden.size { fail Refusal.wrong_size }
   cited = @look_up(citations)
 
   proof evidence.only_truths_follow(@hidden, cited, claimed)

@@ -4,7 +4,7 @@ import ./collection { Candidate }
 import ./commuting { Pairs }
 import ./deduction { Knowledge }
 import ./group { Element, Group, Product }
-import ./statement { Order, Statement, count_of_order, elements, is_abelian }
+import ./statement { Order, Statement, count_of_order, is_abelian }
 
 // Whether the rules lead from the cited products to the statement. What they lead to is what every
 // complete knowledge has.
@@ -121,18 +121,22 @@ pub spec fn proves_nonabelian(known: Knowledge) -> Bool {
 }
 
 pub spec fn proves_group(known: Knowledge, named: Candidate) -> Bool {
+  opaque
+
   every other: Candidate {
-    if other != named and other.group().size == known.size { rules_out(known, other.group()) }
+    if other != named and other.size() == known.size { rules_out(known, other) }
   }
 }
 
-pub spec fn rules_out(known: Knowledge, listed: Group) -> Bool {
-  (any n: Order { count_proved(known, n) > count_of_order(listed, n) })
-    or (not is_abelian(listed) and proves_abelian(known))
-    or (is_abelian(listed) and proves_nonabelian(known))
+pub spec fn rules_out(known: Knowledge, other: Candidate) -> Bool {
+  opaque
+
+  (any n: Order { count_proved(known, n) > other.count_of_order(n) })
+    or (not is_abelian(other.group()) and proves_abelian(known))
+    or (is_abelian(other.group()) and proves_nonabelian(known))
 }
 
 // How many elements rule 5 proves to have this order.
 pub spec fn count_proved(known: Knowledge, n: Int) -> Int {
-  elements(known.size).count(x => proves_order(known, x, n))
+  range_list(0, known.size).count(x => proves_order(known, x, n))
 }

@@ -20,7 +20,7 @@ pub spec fn Statement.is_about(self, world: Group) -> Bool {
     :identity(element) | :order(element, _) => world.has(element)
     :subgroup(members) => every member in members { world.has(member) }
     :abelian | :nonabelian => true
-    :group(named) => named.group().size == world.size
+    :group(named) => named.size() == world.size
   }
 }
 
@@ -32,6 +32,12 @@ pub fn Statement.element_outside(self, world: Group) -> Element? {
     :subgroup(members) => members.keys().first_where(member => not world.has(member))
     :abelian | :nonabelian | :group(_) => none
   }
+}
+
+// A name is proved by ruling out the other listed groups, so its evidence speaks only for those.
+// The evidence for any other statement speaks for every group.
+pub spec fn Statement.is_judged_in(self, world: Group) -> Bool {
+  self is not :group(_) or collection.is_listed(world)
 }
 
 // These are the textbook definitions. The code takes shortcuts, which are proved against them.
@@ -75,6 +81,8 @@ pub type Renaming = [Element; max_size]
 
 // Whether two groups differ only in the names of their elements.
 pub spec fn is_isomorphic(world: Group, other: Group) -> Bool {
+  opaque
+
   any there: Renaming, back: Renaming {
     renames(world, other, there, back) and renames(other, world, back, there)
   }
@@ -90,11 +98,7 @@ pub spec fn renames(world: Group, other: Group, there: Renaming, back: Renaming)
 }
 
 pub spec fn count_of_order(world: Group, order: Int) -> Int {
-  elements(world.size).count(x => has_order(world, x, order))
-}
-
-pub spec fn elements(size: Int) -> [Element] {
-  if size <= 0 or size > max_size { [] } else { elements(size - 1) + [Element(size - 1)] }
+  range_list(0, world.size).count(x => has_order(world, x, order))
 }
 
 pub spec fn power(world: Group, element: Element, exponent: Int) -> Element {

@@ -32,6 +32,8 @@ claim options.limits.memory <= options.memory_per_connection
 pub type Next = reply(Text) | finish
 
 pub fn handle_connection(edit connection: listener.Connection, hidden: NamedGroup) {
+  proved require collection.is_listed(hidden.group)
+
   // There's one exam, on the hidden group, and only the student's own lines act on it.
   claim before Exam.new(group) { group == hidden.group and Exam.new never called }
   claim before respond(_, line) { last input.Reader.next returned :line(read) and line == read }

@@ -13,6 +13,16 @@ pub proof fn associativity(world: Group, x: Element, y: Element, z: Element) {
   claim world.times(world.times(x, y), z) == world.times(x, world.times(y, z))
 }
 
+pub proof fn commutes_with_product(world: Group, x: Element, u: Element, v: Element) {
+  require world.has(x), world.has(u), world.has(v)
+  require world.times(x, u) == world.times(u, x), world.times(x, v) == world.times(v, x)
+  claim world.times(x, world.times(u, v)) == world.times(world.times(u, v), x)
+
+  associativity(world, x, u, v)
+  associativity(world, u, x, v)
+  associativity(world, u, v, x)
+}
+
 proof fn rows_have_no_repeats(world: Group, x: Element, y: Element, z: Element) {
   require world.has(x), world.has(y), world.has(z), world.times(x, y) == world.times(x, z)
   claim y == z
@@ -106,15 +116,48 @@ pub proof fn only_divisors_need_checking(world: Group, x: Element, n: Int) {
   }
 }
 
-// The powers below an element's order are all different, so the group has at least that many.
-pub proof fn order_is_at_most_size(world: Group, x: Element, n: Int) {
-  require world.has(x), n >= 1, has_order(world, x, n)
-  claim n <= world.size
+// The powers are all different until they return to the identity, and a group has only so many
+// elements.
+pub proof fn powers_return_in_time(world: Group, x: Element) {
+  require world.has(x)
+  claim any exponent in 1..world.size + 1 { power(world, x, exponent) == world.identity }
 
+  n = world.size + 1
+  if any exponent in 1..n { power(world, x, exponent) == world.identity } { return }
   prove every j in 0..n, i in 0..j { power(world, x, i) != power(world, x, j) } by {
     exponents_add(world, x, i, j - i)
     cancellation(world, power(world, x, j - i), power(world, x, i))
   }
 
   pigeonhole_in_range(range_list(0, n), i => power(world, x, i), 0, world.size)
+}
+
+pub proof fn order_is_at_most_size(world: Group, x: Element, n: Int) {
+  require world.has(x), n >= 1, has_order(world, x, n)
+  claim n <= world.size
+
+  powers_return_in_time(world, x)
+}
+
+// The elements below a limit that have order n.
+pub spec fn of_order(world: Group, n: Int, limit: Int) -> [Element] {
+  opaque
+
+  require 0 <= limit <= world.size
+  decreases limit
+  claim result.size == range_list(0, limit).count(x => has_order(world, x, n))
+  claim every x in result { x < limit and has_order(world, x, n) }
+  claim every x in 0..limit {
+    if has_order(world, x, n) { result.has(x) }
+  }
+
+  claim every i in 0..result.size, j in 0..i { result[j] < result[i] }
+
+  if limit == 0 { return [] }
+  last: Element = limit - 1
+  if has_order(world, last, n) {
+    of_order(world, n, last) + [last]
+  } else {
+    of_order(world, n, last)
+  }
 }

@@ -88,3 +88,31 @@ proof fn brackets_move(known: Knowledge, world: Group, x: Element, y: Element, z
   // And the same the other way round.
   prove if known.times(xy, z) is not none { known.can_move_brackets(x, yz) }
 }
+
+pub spec fn whole_table(world: Group) -> Knowledge {
+  opaque
+
+  claim result.size == world.size and result.identity == world.identity
+  claim every x in 0..world.size, y in 0..world.size { result.times(x, y) == world.times(x, y) }
+
+  var cells: [[Element?; max_size]; max_size] = [[none; max_size]; max_size]
+  for x in 0..world.size {
+    invariant every u in 0..x, v in 0..world.size { cells[u][v] == world.times(u, v) }
+
+    for y in 0..world.size {
+      invariant every u in 0..x, v in 0..world.size { cells[u][v] == world.times(u, v) }
+      invariant every v in 0..y { cells[x][v] == world.times(x, v) }
+
+      cells[x][y] = world.times(x, y)
+    }
+  }
+
+  Knowledge { size: world.size, identity: world.identity, cells }
+}
+
+pub proof fn whole_table_is_complete(world: Group, cited: [Product]) {
+  require world.agrees_with(cited)
+  claim whole_table(world).is_true_of(world) and rules.is_complete(whole_table(world), cited)
+
+  stuck_knowledge_is_closed(whole_table(world), world)
+}

@@ -1,4 +1,4 @@
-// Why rules 4 to 6 are sound, and why more knowledge never spoils a proof.
+// Why rules 4 to 9 are sound, and why more knowledge never spoils a proof.
 part of evidence
 
 proof fn known_closure_is_enough(known: Knowledge, members: Members) {
@@ -72,6 +72,56 @@ proof fn rule_five_is_sound(known: Knowledge, world: Group, x: Element, n: Int) 
   theorems.only_divisors_need_checking(world, x, n)
 }
 
+// Whether these are the orders that rule 5 proves for the elements below a limit. Knowledge that's
+// true of no group could prove two orders for one element.
+spec fn counts_proved_orders(orders: [Int], known: Knowledge, limit: Int) -> Bool {
+  require 0 <= limit <= known.size
+
+  orders.size <= limit and every n: Order {
+    proved = range_list(0, limit).count(x => rules.proves_order(known, x, n))
+    structure.tally(orders, n) <= proved and every world: Group {
+      if known.is_true_of(world) { structure.tally(orders, n) == proved }
+    }
+  }
+}
+
+spec fn Findings.are_from(self, known: Knowledge) -> Bool {
+  opaque
+
+  counts_proved_orders(@orders, known, known.size)
+    and (every n in @orders { n <= known.size })
+    and @is_abelian == rules.proves_abelian(known)
+    and @is_nonabelian == rules.proves_nonabelian(known)
+}
+
+// A listed group that agrees with the knowledge, however its elements are named, isn't ruled out.
+proof fn true_group_is_left(known: Knowledge, world: Group, listed: Candidate) {
+  require known.is_true_of(world), is_isomorphic(world, listed.group())
+  claim listed.size() == known.size and not rules.rules_out(known, listed)
+
+  isomorphism.keeps_structure(world, listed.group())
+  commuting.rule_seven_is_sound(known, world)
+  prove if rules.proves_nonabelian(known) { not statement.is_abelian(world) }
+  prove every n: Order { rules.count_proved(known, n) <= count_of_order(world, n) } by {
+    prove every x in 0..known.size {
+      if rules.proves_order(known, x, n) { has_order(world, x, n) }
+    } by {
+      rule_five_is_sound(known, world, x, n)
+    }
+  }
+}
+
+proof fn rule_nine_is_sound(known: Knowledge, world: Group, named: Candidate) {
+  require known.is_true_of(world), rules.proves_group(known, named)
+  claim if collection.is_listed(world) { is_isomorphic(world, named.group()) }
+
+  prove every actual: Candidate {
+    if is_isomorphic(world, actual.group()) { actual == named }
+  } by {
+    true_group_is_left(known, world, actual)
+  }
+}
+
 proof fn known_power_stays_known(
   known: Knowledge,
   more: Knowledge,
@@ -97,15 +147,55 @@ proof fn known_power_stays_known(
   }
 }
 
+proof fn order_stays_proved(known: Knowledge, more: Knowledge, x: Element, n: Order) {
+  require known.is_part_of(more), rules.proves_order(known, x, n)
+  claim rules.proves_order(more, x, n)
+
+  prove every d in 1..n + 1, value: Element {
+    if rules.is_known_power(known, x, d, value) { rules.is_known_power(more, x, d, value) }
+  } by {
+    known_power_stays_known(known, more, x, d, value)
+  }
+}
+
+proof fn commuting_stays_proved(known: Knowledge, more: Knowledge) {
+  require known.is_part_of(more)
+  claim if rules.proves_abelian(known) { rules.proves_abelian(more) }
+  claim if rules.proves_nonabelian(known) { rules.proves_nonabelian(more) }
+
+  prove every shown: commuting.Pairs {
+    if rules.obeys_commuting(more, shown) { rules.obeys_commuting(known, shown) }
+  }
+}
+
+proof fn group_stays_ruled_out(known: Knowledge, more: Knowledge, listed: Candidate) {
+  require known.is_part_of(more), rules.rules_out(known, listed)
+  claim rules.rules_out(more, listed)
+
+  commuting_stays_proved(known, more)
+  prove every n: Order { rules.count_proved(known, n) <= rules.count_proved(more, n) } by {
+    prove every x in 0..known.size {
+      if rules.proves_order(known, x, n) { rules.proves_order(more, x, n) }
+    } by {
+      order_stays_proved(known, more, x, n)
+    }
+  }
+}
+
 pub proof fn proof_survives_more_knowledge(known: Knowledge, more: Knowledge, claimed: Statement) {
   require known.is_part_of(more), rules.proves(known, claimed)
   claim rules.proves(more, claimed)
 
-  if claimed is :order(x, n) {
-    prove every d in 1..n + 1, value: Element {
-      if rules.is_known_power(known, x, d, value) { rules.is_known_power(more, x, d, value) }
-    } by {
-      known_power_stays_known(known, more, x, d, value)
+  match claimed {
+    :identity(_) | :subgroup(_) => {}
+    :order(x, n) => order_stays_proved(known, more, x, n)
+    :abelian | :nonabelian => commuting_stays_proved(known, more)
+    :group(_) => {
+      prove every other: Candidate {
+        if rules.rules_out(known, other) { rules.rules_out(more, other) }
+      } by {
+        group_stays_ruled_out(known, more, other)
+      }
     }
   }
 }
@@ -127,15 +217,18 @@ pub proof fn deduced_knowledge_decides(known: Knowledge, cited: [Product], claim
 }
 
 pub proof fn only_truths_follow(world: Group, cited: [Product], claimed: Statement) {
-  require world.agrees_with(cited), claimed.is_about(world), cited.size <= 1 << 48
+  require world.agrees_with(cited), claimed.is_about(world), claimed.is_judged_in(world)
   claim if rules.follows(world.size, cited, claimed) { claimed.holds_in(world) }
 
-  known = deduction.deduce(world.size, cited)
+  known = deduction.whole_table(world)
+  deduction.whole_table_is_complete(world, cited)
   if not rules.proves(known, claimed) { return }
   match claimed {
     :identity(_) => {}
     :order(x, n) => rule_five_is_sound(known, world, x, n)
     :subgroup(members) => known_closure_is_enough(known, members)
-    :abelian | :nonabelian | :group(_) => {}
+    :abelian => commuting.rule_seven_is_sound(known, world)
+    :nonabelian => {}
+    :group(named) => rule_nine_is_sound(known, world, named)
   }
 }
