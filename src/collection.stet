@@ -90,10 +90,7 @@ fn shuffled(original: Group, edit rng: random.Rng) -> Group {
   claim is_isomorphic(result, original)
 
   var old_names = List.filled_by(original.size, element => Element(element))
-  spec in_order = old_names
   rng.shuffle(edit old_names)
-  proof permutation_distinct(old_names, in_order, x => x)
-  prove every x in 0..original.size { in_order[x] == x and old_names.has(x) }
   renamed(original, old_names)
 }
 

@@ -60,14 +60,7 @@ fn direct_pairs(known: Knowledge) -> Pairs {
 
   var shown: Pairs = [[false; max_size]; max_size]
   for x in 0..known.size {
-    invariant every u in 0..x, v in 0..known.size { shown[u][v] == is_direct(known, u, v) }
-
-    for y in 0..known.size {
-      invariant every u in 0..x, v in 0..known.size { shown[u][v] == is_direct(known, u, v) }
-      invariant every v in 0..y { shown[x][v] == is_direct(known, x, v) }
-
-      shown[x][y] = is_direct(known, x, y)
-    }
+    for y in 0..known.size { shown[x][y] = is_direct(known, x, y) }
   }
 
   shown

@@ -224,15 +224,8 @@ fn both_ways(world: Group, elements: [Element]) -> List<(Product, Product)> {
   claim every x in elements, y in elements { has_both_ways(result, world, x, y) }
 
   var mixed = List<(Product, Product)>()
-  for i, x in elements {
-    invariant every pair in mixed { world.confirms(pair.0) and world.confirms(pair.1) }
-    invariant every u in elements[..i], v in elements { has_both_ways(mixed, world, u, v) }
-
-    for j, y in elements {
-      invariant every pair in mixed { world.confirms(pair.0) and world.confirms(pair.1) }
-      invariant every u in elements[..i], v in elements { has_both_ways(mixed, world, u, v) }
-      invariant every v in elements[..j] { has_both_ways(mixed, world, x, v) }
-
+  for x in elements {
+    for y in elements {
       if x < y { mixed.push((world.product(x, y), world.product(y, x))) }
     }
   }

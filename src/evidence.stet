@@ -200,8 +200,6 @@ fn abelian_gap(known: Knowledge) -> Gap? {
   claim result != :contradicted
   claim every world: Group {
     if result is none and known.is_true_of(world) { statement.is_abelian(world) }
-  } by {
-    commuting.rule_seven_is_sound(known, world)
   }
 
   shown = commuting.shown_pairs(known)
@@ -250,7 +248,6 @@ fn group_gap(known: Knowledge, named: Candidate) -> Gap? {
     is_nonabelian: nonabelian_gap(known) is none,
   }
 
-  prove found.are_from(known)
   candidates = collection.candidates(known.size)
   for at, other in candidates {
     invariant every earlier in candidates[..at] {
@@ -287,8 +284,6 @@ fn Findings.rule_out(self, other: Candidate) -> Bool {
     }
   } by {
     prove rules.count_proved(known, n) == structure.tally(@orders, n)
-    prove every order in @orders { order <= other.size() }
-    prove structure.tally(@orders, n) <= count_of_order(other.group(), n)
   }
 
   if structure.noncommuting_pair(other.group()) is none { @is_nonabelian } else { @is_abelian }

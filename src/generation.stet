@@ -33,11 +33,8 @@ pub fn generate(world: Group) -> Generation {
   orders = structure.orders(world)
   elements = List.filled_by(world.size, element => Element(element))
   var generators = List<Element>(), steps = List<Product>(), reached: Subset = [false; max_size]
-  prove every x in 0..world.size { elements[x] == x and elements.has(x) }
   by_order = elements.sorted_by(element => -orders[element])
-  prove every x in 0..world.size { by_order.has(x) }
   for at, element in by_order {
-    invariant every generator in generators { world.has(generator) }
     invariant world.agrees_with(steps)
     invariant every i in 0..at { reached[by_order[i]] }
     invariant is_made_from(reached, generators, steps)
@@ -47,9 +44,7 @@ pub fn generate(world: Group) -> Generation {
     reached[element] = true
     while product_outside(world, reached) is some(step) {
       decreases reached.count(is_reached => not is_reached)
-      invariant world.agrees_with(steps)
       invariant every i in 0..at + 1 { reached[by_order[i]] }
-      invariant is_made_from(reached, generators, steps)
 
       steps.push(step)
       reached[step.value] = true

@@ -15,10 +15,10 @@ pub proof fn keeps_structure(world: Group, other: Group) {
     }
   } by {
     renaming_keeps_commuting(world, other, there, back)
-    renaming_keeps_commuting(other, world, back, there)
+    renaming_keeps_commuting(other, world, back, there)  // And the other way round.
     prove every n: Int { count_of_order(world, n) == count_of_order(other, n) } by {
       renaming_keeps_orders(world, other, there, back, n)
-      renaming_keeps_orders(other, world, back, there, n)
+      renaming_keeps_orders(other, world, back, there, n)  // So neither count is the larger.
     }
   }
 }
@@ -32,10 +32,6 @@ pub spec fn are_alike(world: Group, other: Group) -> Bool {
 proof fn renaming_keeps_commuting(world: Group, other: Group, there: Renaming, back: Renaming) {
   require renames(world, other, there, back)
   claim if is_abelian(other) { is_abelian(world) }
-
-  prove every x in 0..world.size, y in 0..world.size {
-    world.times(x, y) == back[other.times(there[x], there[y])]
-  }
 }
 
 proof fn renaming_keeps_powers(
@@ -52,7 +48,6 @@ proof fn renaming_keeps_powers(
   claim (power(world, x, n) == world.identity) == (power(other, there[x], n) == other.identity)
 
   e = there[world.identity]
-  prove there[world.times(world.identity, world.identity)] == other.times(e, e)
   theorems.cancellation(other, e, e)
   if n > 0 { renaming_keeps_powers(world, other, there, back, x, n - 1) }
 }

@@ -22,8 +22,6 @@ pub fn powers_up_to(world: Group, element: Element, highest: Order) -> Powers {
   var powers: List<Element> = [element], last = element
   while powers.size < highest and last != world.identity {
     invariant 1 <= powers.size <= highest and last == powers[powers.size - 1]
-    invariant every index, value in powers { value == power(world, element, index + 1) }
-    invariant every exponent in 1..powers.size { power(world, element, exponent) != world.identity }
 
     last = world.times(last, element)
     powers.push(last)
@@ -54,10 +52,6 @@ pub fn orders(world: Group) -> List<Int> {
   var found = List<Int>()
   for element in 0..world.size {
     invariant found.size == element
-    invariant every x in 0..element {
-      1 <= found[x] <= world.size and has_order(world, x, found[x])
-    }
-
     invariant every n: Order {
       tally(found, n) == range_list(0, element).count(x => has_order(world, x, n))
     }

@@ -18,9 +18,9 @@ pub proof fn commutes_with_product(world: Group, x: Element, u: Element, v: Elem
   require world.times(x, u) == world.times(u, x), world.times(x, v) == world.times(v, x)
   claim world.times(x, world.times(u, v)) == world.times(world.times(u, v), x)
 
-  associativity(world, x, u, v)
-  associativity(world, u, x, v)
-  associativity(world, u, v, x)
+  associativity(world, x, u, v)  // x(uv) = (xu)v = (ux)v
+  associativity(world, u, x, v)  // (ux)v = u(xv) = u(vx)
+  associativity(world, u, v, x)  // u(vx) = (uv)x
 }
 
 proof fn rows_have_no_repeats(world: Group, x: Element, y: Element, z: Element) {

@@ -21,7 +21,6 @@ proof fn commuting_generators_are_enough(
   claim rules.follows(world.size, all_products(generated, mixed), :abelian)
 
   cited = all_products(generated, mixed)
-  prove every i, step in generated.steps { cited[i] == step }
   prove every i, pair in mixed {
     cited[generated.steps.size + i] == pair.0
       and cited[generated.steps.size + mixed.size + i] == pair.1
@@ -58,8 +57,6 @@ proof fn commuting_spreads(known: Knowledge, shown: Pairs, generated: Generation
     generation.is_closed(shown[x], generated.generators, generated.steps)
   }
 
-  prove every x in generated.generators, y in 0..known.size { shown[x][y] and shown[y][x] }
-
   // So the same goes for what commutes with any element.
   prove every x in 0..known.size {
     generation.is_closed(shown[x], generated.generators, generated.steps)
@@ -90,12 +87,6 @@ proof fn cycle_gives_the_order(powers: Powers, hidden: Group, world: Group, orde
     has_steps(world, powers)
   claim world.has(powers[0]) and has_order(world, powers[0], order)
 
-  prove if order > 1 {
-    world.confirms(Product { left: powers[0], right: powers[0], value: powers[1] })
-  }
-
-  prove world.has(powers[0])
-  prove every n in 1..order + 1 { power(world, powers[0], n) == power(hidden, powers[0], n) } by {
-    steps_give_the_power(powers, world, n)
-  }
+  // The products that are shown fix each power, whichever group they're in.
+  prove every n in 1..order + 1 { power(world, powers[0], n) == power(hidden, powers[0], n) }
 }

@@ -162,10 +162,6 @@ proof fn commuting_stays_proved(known: Knowledge, more: Knowledge) {
   require known.is_part_of(more)
   claim if rules.proves_abelian(known) { rules.proves_abelian(more) }
   claim if rules.proves_nonabelian(known) { rules.proves_nonabelian(more) }
-
-  prove every shown: commuting.Pairs {
-    if rules.obeys_commuting(more, shown) { rules.obeys_commuting(known, shown) }
-  }
 }
 
 proof fn group_stays_ruled_out(known: Knowledge, more: Knowledge, listed: Candidate) {
