@@ -20,18 +20,24 @@ Here is an exam with that seed. The student types what follows each `>`.
   I have hidden a group of 6 elements behind shuffled names.
   Type help for the commands.
 ready: 8 questions about a b c d f g
+> groups
+  C6: abelian, orders 1 2 3 3 6 6
+  D3: nonabelian, orders 1 2 2 2 3 3
+ok: those are the groups of 6 elements
 > ask b b
 answer: [1] b*b = f (7 questions left)
 > ask f a
 answer: [2] f*a = a (6 questions left)
 > claim
-ok: in claim mode, name an identity, an order or a subgroup
+ok: in claim mode, make your claims, or type help
 > identity f by 2
 proved: f is the identity (1 credit)
 > order b 2 by 1
 unproved: b has order 2, but your citations don't show which element is the identity (rule 1)
 > order b 2 by 1 2
 proved: b has order 2 (1 credit)
+> group D3 by 1 2
+unproved: the group is D3, but your citations don't show that it isn't C6 (rule 9)
 > subgroup a f by 2
   a*a = d, and d isn't in the set.
 false: it isn't true that {a, f} is a subgroup
@@ -63,11 +69,25 @@ The hidden group is one of the 18 that have 4, 6, 8, 9, 10 or 12 elements. You g
 | `identity X by 1 2 ...` | Claims that X is the identity, citing those answers. |
 | `order X N by 1 2 ...` | Claims that X has order N. |
 | `subgroup X Y ... by 1 2 ...` | Claims that these elements form a subgroup. |
+| `abelian by 1 2 ...` | Claims that the group is abelian. |
+| `nonabelian by 1 2 ...` | Claims that it isn't. |
+| `group NAME by 1 2 ...` | Claims that it's this one of the groups that `groups` lists. |
+| `groups` | Lists the groups that can be hidden at this size, whether each is abelian, and the orders of its elements. It's free, and works in both modes. |
 | `rules` | Prints [the checking rules](src/rules.txt). |
 | `help` | Lists the commands. |
 | `reveal` or `quit` | Shows the table and your credits, and closes the connection. |
 
 A claim is `proved` if the cited answers establish it under the rules, `unproved` if it's true but they don't, and otherwise `false`, with a counterexample.
+
+In a group's name, spaces round an `x` are optional, factors may come in any order, `S3` means D3, and `V4` means C2 x C2. All spellings are one claim. Any other name, or one of another size, gets an error and isn't graded. You prove a name by ruling out every other listed group, and that's the only rule that may rely on the size and the list.
+
+| A false claim | What you're shown |
+|-|-|
+| `abelian` | The alphabetically first pair that doesn't commute. |
+| `nonabelian` | Products that would prove `abelian`, at most twice as many as the group has elements, and why they're enough. |
+| `group G` | The identity, and the powers of one more element of some order than G has. It's the smallest order of which the hidden group has more. |
+
+The ending counts the claims that your answers could have proved and you didn't. Its example is the group's name if you missed that, and otherwise abelian or nonabelian if you missed that.
 
 Once you've sent a whole line, an exam that ends in one of these ways gets the reply that `reveal` would have got, with an indented line in front of it. The connection then closes.
 
@@ -92,8 +112,9 @@ Questions:
 
 Claims:
 - A claim is accepted exactly when the published rules lead to it from the answers that you cite, so a good proof is always paid. It earns a credit the first time, and never again. Nothing else earns one.
-- Whatever the rules say, an accepted claim is true in every group of that size that agrees with the answers you cited.
-- A claim is rejected as false exactly when it is false. The products in its counterexample come from the table, and the claim is false in any group that has them.
+- Whatever the rules say, a name is accepted only if no other listed group, however its elements are named, agrees with the answers you cited. Any other accepted claim, abelian and nonabelian included, is true in every group of that size that agrees with them.
+- A claim is rejected as false exactly when it is false. A name is true if the table is that group's with its elements renamed, which holds for just one listed group.
+- The products in a counterexample come from the table, and the claim is false in any group that has them. For `nonabelian` that's any group of this size, and the products would prove `abelian` under the rules.
 
 The secret:
 - Until a claim of yours is graded or the exam ends, whatever ends it, replies tell you only the group's size and the products that you ask for. Two tables that agree on those give the same greeting and the same replies, errors included.
@@ -111,6 +132,7 @@ The ending:
 ### Where the proofs stop
 - They begin with a command as it was read, and end with the answer or verdict that's put into words. Reading and wording are only tested.
 - "The published rules" means [src/rules.stet](src/rules.stet), which restates [the text that students see](src/rules.txt). Only a reader can check that the two say the same thing.
+- "A listed group" means one of the tables that [src/collection.stet](src/collection.stet) generates. That they're all the groups of their sizes, under the right names, is only tested. That an exam's table is one of them, renamed, rests on the standard library's claim that a shuffle only reorders.
 - The proof of secrecy is about what replies say. It doesn't cover how long they take, or the fixed one-line goodbye of a connection whose exam hasn't begun. A verdict does give away more of the table, which is why there's no way back from claim mode.
 - That an ending is noticed in time, and reaches you before a shutdown is over, is only tested.
 - A fresh table needn't be a new one. There are only 16 tables of size 4, so those come round often.
@@ -120,9 +142,10 @@ The ending:
 That what's hidden is a group: each generated table is checked against the axioms before its exam starts, and one that failed would never be used.
 
 ### Only tested
-- Reading commands and wording replies. That includes the printed counterexamples and table, which gap an `unproved` reply names, and the count of claims that you missed. Whole exams are run over the wire, compared with a plain model, and audited against the table that they reveal.
-- That src/rules.stet has no slip in it: the checker is also compared with a separate, plain model of all six rules.
-- That the collection is complete and rightly named, and that shuffling changes only the names.
+- Reading commands and wording replies. That includes the spellings of a name, the printed list of groups, counterexamples and table, which gap an `unproved` reply names, and the count and example of claims that you missed. Whole exams are run over the wire, compared with a plain model, and audited against the table that they reveal.
+- Which pair, order and elements a counterexample picks, and that one against `nonabelian` has at most twice as many products as there are elements.
+- That src/rules.stet has no slip in it: the checker is also compared with a separate, plain model of all nine rules.
+- That the collection is complete and rightly named.
 - That a draw uses all 64 bits, can give every group, and seldom repeats a table of size 12. Nothing checks that the draw is exactly even, and its generator isn't a cryptographic one.
 - Blank and overlong lines, HTTP requests, and 300 students at once.
 - The line in front of an ending, and the error for a last line without its newline. Drawn exams are interrupted at any byte, and compared with what `reveal` gets.
