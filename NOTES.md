@@ -1,7 +1,7 @@
 # Notes
 
 ## Open questions
-None.
+- Should `status` show full marks while I can still ask questions? Its ticket makes no exception, but full marks would give the group away (among groups of 6, 13 is C6 and 15 is D3), and rule 7 forbids that. So until claim mode, that line reads `You have 0 credits.`
 
 ## Rules that must always hold
 1. What's hidden really is a group.
@@ -19,6 +19,9 @@ None.
 13. A line without its newline never spends a question or earns a credit.
 14. Naming the group earns credit only if no other listed group, however its elements are named, agrees with the answers that I cite.
 15. Abelian or nonabelian earns credit only if that's true of every group of this size that agrees with the answers that I cite.
+16. `status` changes nothing: every other reply in my exam is what it would have been without it.
+17. `status` lists exactly the answers that I can cite, under the numbers that I cite them by, and exactly the claims that earned me a credit.
+18. My credits never exceed full marks, and equal it only when I've proved every true claim.
 
 ## Other rules
 - An exam lasts for one connection, and can't be resumed. Nothing is saved.
@@ -36,6 +39,7 @@ None.
 - A blank line gets no reply. A bad line, or one of more than 1,024 bytes, gets an error, and the exam goes on.
 - A connection whose first line is an HTTP request is closed, since a web page could have sent it.
 - An exam begins with the first whole line, even a blank or overlong one. Until then, 30 minutes of silence or a shutdown gets only a one-line `bye:`, without the table, and the end of the input gets nothing.
+- Like any other line, `status` begins an exam if it comes first, and breaks a silence.
 - Only the end of the input reports a line without its newline. A shutdown or a silence drops it without an error. So does the end of the input if it's blank, however long it is.
 - A shutdown answers a student's waiting lines for up to a second, and drops the rest so that the table can be sent. It takes at most 4 seconds, so a student who has left a great many replies unread may miss the table.
 - A broken connection ends the exam without the table.
