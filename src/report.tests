@@ -1,4 +1,6 @@
 import random
+import ./collection
+import ./group { Element }
 import ./plain_rules { Facts }
 
 fn sixes() -> Group { Group.of(6, (x, y) => (x + y) % 6) else panic("not a group") }
