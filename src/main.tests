@@ -222,7 +222,7 @@ test "a product among a subgroup's members isn't graded as its factors" with sce
     // The first is true, though {a, f} isn't a subgroup. The second is {f}, and not {b, f}.
     expect say("ann", `subgroup {f, a, a*a} by 1 2 3`) == refusal
     expect say("ann", `subgroup {f, b*b} by 3 4`) == refusal
-    expect say("ann", "reveal").ends_with("\nbye: you earned 0 credits")
+    expect say("ann", "reveal").ends_with("\nbye: you earned 0 of 15 credits")
   })
 }
 
@@ -423,8 +423,38 @@ test "the exam ends with the whole table, and no claim is heard after it" with s
       {d3_table}
         You proved that b has order 2.
         Your answers could have proved 4 more claims, such as: \{b, f} is a subgroup.
-      bye: you earned 1 credit
+      bye: you earned 1 of 15 credits
       """
+  })
+}
+
+// A seed for each group, and what its exam is out of.
+const full_marks_by_seed: List<(u64, Text, Int)> = [
+  (9, "C4", 10),
+  (2, "C2 x C2", 12),
+  (37, "C6", 13),
+  (28, "D3", 15),
+  (4, "C8", 15),
+  (5, "C4 x C2", 19),
+  (33, "C2 x C2 x C2", 27),
+  (23, "D4", 21),
+  (58, "Q8", 17),
+  (52, "C9", 15),
+  (43, "C3 x C3", 18),
+  (17, "C10", 17),
+  (1, "D5", 21),
+  (6, "C12", 21),
+  (8, "C6 x C2", 25),
+  (24, "D6", 31),
+  (16, "Dic3", 23),
+  (10, "A4", 25),
+]
+
+test "the total is out of the hidden group's full marks" with scenarios {
+  (seed, hidden, full_marks) = each(full_marks_by_seed)
+  expect collection.draw(seed).name == hidden
+  with_seed(seed, () => {
+    expect say("ann", "reveal").ends_with("\nbye: you earned 0 of {full_marks} credits")
   })
 }
 
@@ -436,14 +466,14 @@ test "the example of a missed claim is the name, or else whether it's abelian" w
       {d3_table}
         You proved that the group is D3.
         Your answers could have proved 1 more claim, such as: the group is nonabelian.
-      bye: you earned 1 credit
+      bye: you earned 1 of 15 credits
       """
 
     expect pipe_in("ask b b\nask f a\nask c c\n").ends_with("""
         Your input ended.
       {d3_table}
         Your answers could have proved 8 more claims, such as: the group is D3.
-      bye: you earned 0 credits
+      bye: you earned 0 of 15 credits
 
       """)
   })
@@ -482,7 +512,7 @@ test "a student may think for half an hour, and is then shown the table" with sc
     expect say("ann", "ask b b").starts_with("answer: [1]")
     wait(31m)
     expect receive("ann")
-      == "  You were silent for too long.\n{d3_table}\nbye: you earned 0 credits\n"
+      == "  You were silent for too long.\n{d3_table}\nbye: you earned 0 of 15 credits\n"
   })
 }
 
@@ -500,7 +530,7 @@ test "a shutdown shows a student the table and the total, without waiting for th
         You proved that f is the identity.
         You proved that b has order 2.
         Your answers could have proved 3 more claims, such as: \{b, f} is a subgroup.
-      bye: you earned 2 credits
+      bye: you earned 2 of 15 credits
 
       """
   })
@@ -514,7 +544,7 @@ test "a shutdown first answers the lines that have arrived" with scenarios {
     wait(1s)
     (_, received) = tasks.all(send_sigterm, () => read_to_the_end(ann, pause: 10ms))
     expect received.count("ok: those are the rules\n") == 200
-    expect received.ends_with("\nbye: you earned 1 credit\n")
+    expect received.ends_with("\nbye: you earned 1 of 15 credits\n")
   })
 }
 
@@ -524,7 +554,7 @@ test "a student who reads slowly gets the table, however many lines are waiting"
     ann.add("rules\n".repeat(10_000))
     wait(1s)
     (_, received) = tasks.all(send_sigterm, () => read_to_the_end(ann, pause: 300ms))
-    ending = "  The server is shutting down.\n{d3_table}\nbye: you earned 0 credits\n"
+    ending = "  The server is shutting down.\n{d3_table}\nbye: you earned 0 of 15 credits\n"
     expect received.ends_with("\nok: those are the rules\n" + ending)
   })
 }
@@ -542,7 +572,7 @@ test "students who read nothing hold up neither a shutdown nor another's table" 
     _ = say("ann", "ask b b")
     since = checkpoint()
     (_, first_second) = tasks.all(send_sigterm, () => receive("ann"))
-    expect first_second.ends_with("{d3_table}\nbye: you earned 0 credits\n")
+    expect first_second.ends_with("{d3_table}\nbye: you earned 0 of 15 credits\n")
     expect since.exit_codes() == [0]
     elapsed_ms = checkpoint().at - since.at
     expect elapsed_ms <= 4000
@@ -606,7 +636,7 @@ test "the end of the input shows the table and the total" with scenarios {
       {d3_table}
         You proved that f is the identity.
         Your answers could have proved 4 more claims, such as: \{b, f} is a subgroup.
-      bye: you earned 1 credit
+      bye: you earned 1 of 15 credits
 
       """
   })
@@ -624,7 +654,7 @@ test "a last line without its newline isn't run, and the student is told so" wit
         Your input ended.
       {d3_table}
         Your answers could have proved 5 more claims, such as: \{b, f} is a subgroup.
-      bye: you earned 0 credits
+      bye: you earned 0 of 15 credits
 
       """
   })
@@ -633,7 +663,7 @@ test "a last line without its newline isn't run, and the student is told so" wit
 test "input that goes on after reveal gets no answer, and no second table" with scenarios {
   with_server(() => {
     expect pipe_in("ask b b\nreveal\nask a a\n")
-      == "answer: [1] b*b = f (7 questions left)\n{d3_table}\nbye: you earned 0 credits\n"
+      == "answer: [1] b*b = f (7 questions left)\n{d3_table}\nbye: you earned 0 of 15 credits\n"
   })
 }
 
@@ -646,6 +676,25 @@ table Interruption | notice: Str {
   shutdown         | "  The server is shutting down.\n"
   silence          | "  You were silent for too long.\n"
   end_of_input     | "  Your input ended.\n"
+}
+
+fn interrupt(socket: net.Conn, interruption: Interruption) {
+  match interruption {
+    :shutdown => send_sigterm()
+    :silence => wait(31m, jumps: 4)
+    :end_of_input => Net.shutdown(socket)
+  }
+}
+
+test "an interrupted exam's total is out of full marks too" with scenarios {
+  interruption = each(Interruption.all)
+  with_server(() => {
+    ann = net.connect("127.0.0.1", 8090)
+    ann.add("ask a b\nask b a\nclaim\ngroup S3 by 1 2\n")
+    wait(1s)
+    interrupt(ann, interruption)
+    expect read_to_the_end(ann).ends_with("\nbye: you earned 1 of 15 credits\n")
+  })
 }
 
 // The lines of an exam that earns five credits and is then ended, among slips of every kind.
@@ -700,11 +749,7 @@ test "however an exam is interrupted, it ends as reveal would have ended it" (
 
     ann = net.connect("127.0.0.1", 8090)
     dribble(ann, whole_lines + unfinished, edit rng)
-    match interruption {
-      :shutdown => send_sigterm()
-      :silence => wait(31m, jumps: 4)
-      :end_of_input => Net.shutdown(ann)
-    }
+    interrupt(ann, interruption)
 
     expect read_to_the_end(ann) == expected
     expect expected.count(d3_table) == 1
@@ -905,6 +950,7 @@ test "each group refutes each other name by its smallest surplus order" with sce
 // An exam as NOTES.md and the published rules describe it.
 type ModelExam {
   hidden: Group,
+  full_marks: Int,
   answers: List<Product> = [],
   has_stopped_asking: Bool = false,
   credited: Set<Text> = Set(),
@@ -913,6 +959,13 @@ type ModelExam {
 fn ModelExam.questions_left(self) -> Int {
   if @has_stopped_asking { 0 } else { @hidden.size + 2 - @answers.size }
 }
+
+fn ModelExam.new(drawn: collection.NamedGroup) -> ModelExam {
+  entry = full_marks_by_seed.first_where(entry => entry.1 == drawn.name)
+  ModelExam { hidden: drawn.group, full_marks: (entry else panic("no such group")).2 }
+}
+
+fn ModelExam.mark(self) -> Text { "{@credited.size} of {@full_marks} credits" }
 
 // Returns how the reply has to begin.
 fn ModelExam.ask(edit self, x: Element, y: Element) -> Text {
@@ -983,9 +1036,10 @@ fn status_line(reply: Str) -> Text {
 
 test "a whole exam goes as a plain model says" (seed: u64) with scenarios {
   scenarios.run(main, settings: ["--listen", "127.0.0.1:8090", "--seed", "{seed}"], () => {
-    hidden = collection.draw(seed).group
+    drawn = collection.draw(seed)
+    hidden = drawn.group
     truth = whole_table(hidden)
-    var rng = random.stream(seed, 1), model = ModelExam { hidden }
+    var rng = random.stream(seed, 1), model = ModelExam(drawn)
     expect status_line(receive("ann")).starts_with("ready: {model.questions_left()} questions")
     for step in 0..65 {
       if rng.chance(0.03) {
@@ -1015,6 +1069,6 @@ test "a whole exam goes as a plain model says" (seed: u64) with scenarios {
 
     farewell = say("ann", "reveal")
     expect farewell.count("You proved that") == model.credited.size
-    expect status_line(farewell).starts_with("bye: you earned {model.credited.size} credit")
+    expect status_line(farewell) == "bye: you earned {model.mark()}"
   })
 }

@@ -12,6 +12,7 @@ import ./names { name }
 import ./report { Report }
 import ./statement { Statement }
 import ./structure { Powers }
+import ./truths
 
 pub const help = """
     ask X Y                      ask for the product X*Y
@@ -25,7 +26,9 @@ pub const help = """
     groups                       list the groups that can be hidden at this size
     rules                        show how evidence is checked
     help                         list the commands
-    reveal, or quit              see the whole table, and end the exam
+    reveal, or quit              see the table and your mark, and end the exam
+    Your mark is out of full marks, which is one credit for each true claim: the
+    identity, each order, each subgroup, abelian or nonabelian, and the name.
   ok: those are the commands
   """
 
@@ -170,7 +173,8 @@ pub fn farewell(results: Report, title: Str) -> Text {
     lines.push("Your answers could have proved {count}, such as: {describe(example)}.")
   }
 
-  reply(lines, "bye: you earned {results.credited.size.with_noun("credit", "credits")}")
+  full_marks = truths.full_marks(results.revealed)
+  reply(lines, "bye: you earned {results.credited.size} of {full_marks} credits")
 }
 
 // Says why an exam is over, in front of the reply that `reveal` would have got.

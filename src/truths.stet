@@ -4,6 +4,9 @@ import ./group { Element, Group }
 import ./statement { Members, Statement }
 import ./structure
 
+// Each true statement is worth one credit.
+pub fn full_marks(world: Group) -> Size { about(world).size }
+
 // In order: the identity, each element's order, the subgroups, abelian or nonabelian, and the name.
 pub fn about(world: Group) -> List<Statement> {
   orders = structure.orders(world)

@@ -49,7 +49,7 @@ fn sit_exam(port: net.Port) {
   _ = say(edit connection, "group C12 by{citations}", "proved:")
   _ = say(edit connection, "nonabelian by{citations}", "false:")
   _ = say(edit connection, "group Dic3 by{citations}", "false:")
-  farewell = say(edit connection, "reveal", "bye: you earned 4 credits")
+  farewell = say(edit connection, "reveal", "bye: you earned 4 of 21 credits")
   if farewell.count(line => line.contains(" | ")) != 13 { panic("the table isn't whole") }
 }
 
@@ -126,7 +126,7 @@ fn end_a_class(port: net.Port) {
   with_server(port, [], () => {
     class = List.filled_by(students, _ => take_seat(port) else panic("a student had no seat"))
     var first_to_leave = take_seat(port) else panic("a student had no seat")
-    farewell = say(edit first_to_leave.connection, "reveal", "bye: you earned 0 credits")
+    farewell = say(edit first_to_leave.connection, "reveal", "bye: you earned 0 of 21 credits")
   })
 
   for edit student in class {
