@@ -8,6 +8,7 @@ pub type Command =
   | ask(left: Element, right: Element)
   | enter_claim_mode
   | defend(claimed: Statement, citations: List<Int>)
+  | status
   | groups
   | rules
   | help
@@ -38,6 +39,7 @@ pub fn parse(line: [u8]) -> Command fails SyntaxError {
     ["ask", ..] => fail SyntaxError.usage("ask X Y")
     ["claim"] => :enter_claim_mode
     ["claim", ..] => parse_defense(words[1..])
+    ["status"] => :status
     ["groups"] => :groups
     ["rules"] => :rules
     ["help"] => :help

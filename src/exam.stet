@@ -7,6 +7,7 @@ import ./group { Element, Group, Product }
 import ./report { Report }
 import ./rules
 import ./statement { Statement, is_isomorphic }
+import ./truths
 
 // An exam is unique, so that nobody can get extra answers out of a copy.
 pub unique type Exam {
@@ -52,6 +53,14 @@ pub data Answer { number: Int, product: Product }
 
 pub type Verdict = proved | proved_again | unproved(Gap) | refuted(Counterexample)
 
+// Where a student stands in an exam that's still going on.
+pub data Standing {
+  answers: List<Answer>,
+  credited: List<Statement>,
+  full_marks: Int?,
+  questions_left: Int,
+}
+
 // A student gets one question for each element, and this many more.
 const spare_questions = 2
 
@@ -73,6 +82,16 @@ pub fn Exam.questions_left(self) -> Int {
 }
 
 pub fn Exam.is_in_claim_mode(self) -> Bool { @questions_left() == 0 }
+
+// Full marks would tell the student which group is hidden, so it's withheld until claim mode.
+pub fn Exam.standing(self) -> Standing {
+  Standing {
+    answers: List.filled_by(@answers.size, at => Answer { number: at + 1, product: @answers[at] }),
+    credited: @credited,
+    full_marks: if @is_in_claim_mode() { truths.full_marks(@hidden) } else { none },
+    questions_left: @questions_left(),
+  }
+}
 
 // A repeated question costs nothing, and gets its earlier answer.
 pub fn Exam.ask(edit self, left: Element, right: Element) -> Answer fails Refusal {

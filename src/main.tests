@@ -131,6 +131,11 @@ test "a student can't tell apart two groups that give the same answers" with sce
   expect transcript(28, lines) == transcript(cyclic_twin_seed(), lines)
 }
 
+test "status doesn't tell two groups apart before claim mode" with scenarios {
+  lines: List<Text> = ["status", "ask f a", "ask b b", "identity f by 1", "status"]
+  expect transcript(28, lines) == transcript(cyclic_twin_seed(), lines)
+}
+
 test "repeats and slips cost no question" with scenarios {
   with_server(() => {
     _ = receive("ann")
@@ -401,6 +406,99 @@ test "help lists the commands that are about the whole group" with scenarios {
     for form in ["groups ", "group NAME by ", "abelian by ", "nonabelian by "] {
       expect reply.contains("\n  {form}")
     }
+  })
+}
+
+test "help explains status and full marks" with scenarios {
+  with_server(() => {
+    reply = say("ann", "help")
+    expect reply.contains("\n  status ") and reply.contains(" full marks")
+  })
+}
+
+test "status lists each answer once, and only the claims that earned a credit" with scenarios {
+  with_server(() => {
+    ask_and_claim("ann", "bb fa bb")
+    _ = say("ann", "order b 2 by 1 2\nidentity f by 2\nidentity f by 1 2")
+    _ = say("ann", "order a 3 by 1 2\nabelian")
+    for line in ["status", "STATUS"] {
+      expect say("ann", line) == """
+          [1] b*b = f
+          [2] f*a = a
+          You proved that b has order 2.
+          You proved that f is the identity.
+          You have 2 of 15 credits.
+        ok: 0 questions left
+        """
+    }
+
+    for line in ["status now", "status by 1", "claim status"] {
+      expect say("ann", line) == "error: unknown command, try help"
+    }
+
+    expect say("ann", "reveal").ends_with("""
+        Your answers could have proved 3 more claims, such as: \{b, f} is a subgroup.
+      bye: you earned 2 of 15 credits
+      """)
+  })
+}
+
+test "status has no lines for answers or claims if there are none" with scenarios {
+  with_seed(37, () => {
+    empty = "  You have 0 of 13 credits.\nok: 0 questions left"
+    ask_and_claim("ann", "")
+    expect say("ann", "status") == empty
+    expect say("ann", "abelian").starts_with("unproved: ")
+    expect say("ann", "status") == empty
+  })
+}
+
+test "status costs no question, and leaves out full marks while any are left" with scenarios {
+  with_seed(9, () => {
+    _ = receive("ann")
+    expect say("ann", "status") == "  You have 0 credits.\nok: 6 questions left"
+    _ = say("ann", "ask b b")
+    expect say("ann", "status") == "  [1] b*b = a\n  You have 0 credits.\nok: 5 questions left"
+    _ = say("ann", "ask a b\nask d b\nask a a\nask c c")
+    expect say("ann", "status").ends_with("\n  You have 0 credits.\nok: 1 question left")
+    _ = say("ann", "ask d d")
+    expect say("ann", "status").ends_with("\n  You have 0 of 10 credits.\nok: 0 questions left")
+  })
+}
+
+test "a student who proves every true claim has full marks, and the exam goes on" with scenarios {
+  with_seed(9, () => {
+    so_far = """
+        [1] b*b = a
+        [2] a*b = d
+        [3] d*b = c
+        [4] a*a = c
+        [5] c*c = c
+        [6] d*d = a
+        You proved that c is the identity.
+      """
+    _ = say("ann", "ask b b\nask a b\nask d b\nask a a\nask c c\nask d d\nidentity c by 5")
+    expect say("ann", "status") == "{so_far}\n  You have 1 of 10 credits.\nok: 0 questions left"
+
+    orders: List<Text> = ["order a 2", "order b 4", "order c 1", "order d 4"]
+    others: List<Text> = ["subgroup c", "subgroup a c", "subgroup a b c d", "abelian", "group C4"]
+    for statement in orders + others { _ = say("ann", "{statement} by 1 2 3 4 5 6") }
+
+    expect say("ann", "status") == """
+      {so_far}
+        You proved that a has order 2.
+        You proved that b has order 4.
+        You proved that c has order 1.
+        You proved that d has order 4.
+        You proved that \{c} is a subgroup.
+        You proved that \{a, c} is a subgroup.
+        You proved that \{a, b, c, d} is a subgroup.
+        You proved that the group is abelian.
+        You proved that the group is C4.
+        You have 10 of 10 credits.
+      ok: 0 questions left
+      """
+    expect say("ann", "quit").ends_with(" is C4.\nbye: you earned 10 of 10 credits")
   })
 }
 

@@ -4,7 +4,7 @@ import ./collection { Candidate }
 import ./commands { SyntaxError }
 import ./counterexample { Counterexample }
 import ./evidence { Gap }
-import ./exam { Answer, Exam, Refusal, Verdict }
+import ./exam { Answer, Exam, Refusal, Standing, Verdict }
 import ./generation { Generation }
 import ./group { Element, Group, Product }
 import ./input { Ending }
@@ -23,12 +23,14 @@ pub const help = """
     abelian by 1 2 ...           claim that the group is abelian
     nonabelian by 1 2 ...        claim that the group is nonabelian
     group NAME by 1 2 ...        claim that it's this one of the listed groups
+    status                       show your answers, credits and questions left
     groups                       list the groups that can be hidden at this size
     rules                        show how evidence is checked
     help                         list the commands
     reveal, or quit              see the table and your mark, and end the exam
     Your mark is out of full marks, which is one credit for each true claim: the
     identity, each order, each subgroup, abelian or nonabelian, and the name.
+    That would give the group away, so status leaves it out until claim mode.
   ok: those are the commands
   """
 
@@ -63,9 +65,24 @@ pub fn greeting(sitting: Exam) -> Text {
 }
 
 pub fn answer(given: Answer, questions_left: Int) -> Text {
-  left = questions_left.with_noun("question", "questions")
   notice = if questions_left == 0 { ", so claim mode begins" } else { "" }
-  "answer: [{given.number}] {equation(given.product)} ({left} left{notice})"
+  "answer: {numbered(given)} ({remaining(questions_left)}{notice})"
+}
+
+pub fn status(standing: Standing) -> Text {
+  var lines = standing.answers.map(numbered) + standing.credited.map(credit_line)
+  lines.push("You have {mark(standing.credited.size, standing.full_marks)}.")
+  reply(lines, "ok: {remaining(standing.questions_left)}")
+}
+
+fn numbered(given: Answer) -> Text { "[{given.number}] {equation(given.product)}" }
+
+fn remaining(questions: Int) -> Text { "{questions.with_noun("question", "questions")} left" }
+
+fn credit_line(claimed: Statement) -> Text { "You proved that {describe(claimed)}." }
+
+fn mark(credits: Int, full_marks: Int?) -> Text {
+  if full_marks is some(most) { "{credits} of {most} credits" } else { "{credits} credits" }
 }
 
 pub fn verdict(claimed: Statement, given: Verdict) -> Text {
@@ -165,7 +182,7 @@ pub fn farewell(results: Report, title: Str) -> Text {
 
   var lines: List<Text> = ["It was {title}.", "Row x, column y holds x*y."]
   lines += multiplication_table(results.revealed)
-  for claimed in results.credited { lines.push("You proved that {describe(claimed)}.") }
+  lines += results.credited.map(credit_line)
 
   missed = results.missed()
   if missed.last() is some(example) {
@@ -174,7 +191,7 @@ pub fn farewell(results: Report, title: Str) -> Text {
   }
 
   full_marks = truths.full_marks(results.revealed)
-  reply(lines, "bye: you earned {results.credited.size} of {full_marks} credits")
+  reply(lines, "bye: you earned {mark(results.credited.size, full_marks)}")
 }
 
 // Says why an exam is over, in front of the reply that `reveal` would have got.

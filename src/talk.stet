@@ -200,6 +200,7 @@ fn run_command(edit sitting: Exam, command: commands.Command) -> Next {
     }
     :defend(claimed, citations) =>
       :reply(replies.verdict(claimed, sitting.defend(claimed, citations)))
+    :status => :reply(replies.status(sitting.standing()))
     :groups => :reply(replies.groups(sitting.group_size()))
     :rules => :reply(replies.rules())
     :help => :reply(replies.help)
