@@ -603,6 +603,22 @@ test "students who sit at once can cite only their own answers" with scenarios {
   })
 }
 
+test "students who sit at once see only their own status" with scenarios {
+  with_server(() => {
+    questions = ["ask f a", "ask a a", "help"]
+    shown = simulate(only: [], () => tasks.map_index(3, i => {
+      _ = say("student-{i}", "{questions[i]}\nclaim\nidentity f by 1")
+      copy say("student-{i}", "status").cut_text(" of 15 credits.").0
+    }))
+
+    expect shown == [
+      "  [1] f*a = a\n  You proved that f is the identity.\n  You have 1",
+      "  [1] a*a = d\n  You have 0",
+      "  You have 0",
+    ]
+  })
+}
+
 test "a student may think for half an hour, and is then shown the table" with scenarios {
   with_server(() => {
     _ = receive("ann")
@@ -854,6 +870,27 @@ test "however an exam is interrupted, it ends as reveal would have ended it" (
   })
 }
 
+// Every reply to these lines, apart from those to status.
+fn other_replies(lines: [Text]) -> List<Text> {
+  var kept = List<Text>(), reply = ""
+  for line in pipe_in(lines.join("\n") + "\n").lines() {
+    reply += "{line}\n"
+    if line.starts_with(" ") { continue }
+    if not (line.starts_with("ok: ") and line.ends_with(" left")) { kept.push(reply) }
+    reply = ""
+  }
+
+  kept
+}
+
+test "status changes no other reply, wherever it comes" (seed: u64) with scenarios {
+  var rng = random.stream(seed, 1)
+  lines = untidy_exam(edit rng)
+  with_server(() => {
+    expect other_replies(lines.map(line => "status\n{line}")) == other_replies(lines)
+  })
+}
+
 // The revealed table as a student reads it. It shares no code with the server.
 type Revealed { rows: List<List<Text>> }
 
@@ -1090,6 +1127,22 @@ fn ModelExam.defend(edit self, truth: Facts, claimed: Statement, citations: [Int
   ("proved: ", if @credited.add(typed(claimed)) { "(1 credit)" } else { "(already credited)" })
 }
 
+// The whole reply to status, given how each credited claim was worded in its verdict.
+fn ModelExam.status(self, sentences: [Text]) -> Text {
+  var reply = ""
+  for at, given in @answers {
+    reply += "  [{at + 1}] {name(given.left)}*{name(given.right)} = {name(given.value)}\n"
+  }
+
+  for sentence in sentences { reply += "  You proved that {sentence}.\n" }
+
+  reply + match @questions_left() {
+    0 => "  You have {@mark()}.\nok: 0 questions left"
+    1 => "  You have 0 credits.\nok: 1 question left"
+    else => "  You have 0 credits.\nok: {@questions_left()} questions left"
+  }
+}
+
 fn typed(claimed: Statement) -> Text {
   match claimed {
     :identity(x) => "identity {name(x)}"
@@ -1137,7 +1190,7 @@ test "a whole exam goes as a plain model says" (seed: u64) with scenarios {
     drawn = collection.draw(seed)
     hidden = drawn.group
     truth = whole_table(hidden)
-    var rng = random.stream(seed, 1), model = ModelExam(drawn)
+    var rng = random.stream(seed, 1), model = ModelExam(drawn), sentences = List<Text>()
     expect status_line(receive("ann")).starts_with("ready: {model.questions_left()} questions")
     for step in 0..65 {
       if rng.chance(0.03) {
@@ -1162,7 +1215,12 @@ test "a whole exam goes as a plain model says" (seed: u64) with scenarios {
         line = "{typed(claimed)} by {citations.map(n => "{n}").join(" ")}"
         status = status_line(say("ann", line))
         expect status.starts_with(opening) and status.ends_with(ending)
+        if status.strip_suffix(" (1 credit)") is some(verdict) {
+          sentences.push(verdict.trim_prefix("proved: "))
+        }
       }
+
+      if step % 4 == 0 { expect say("ann", "status") == model.status(sentences) }
     }
 
     farewell = say("ann", "reveal")

@@ -49,11 +49,13 @@ fn sit_exam(port: net.Port) {
   _ = say(edit connection, "group C12 by{citations}", "proved:")
   _ = say(edit connection, "nonabelian by{citations}", "false:")
   _ = say(edit connection, "group Dic3 by{citations}", "false:")
+  standing = say(edit connection, "status", "ok: 0 questions left")
+  if standing[14 + 4] != "  You have 4 of 21 credits." { panic("status got {standing}") }
   farewell = say(edit connection, "reveal", "bye: you earned 4 of 21 credits")
   if farewell.count(line => line.contains(" | ")) != 13 { panic("the table isn't whole") }
 }
 
-// The lines that take the most memory to read, sent many at a time.
+// The lines that take the most memory to read or answer, sent many at a time.
 fn send_heaviest_lines(port: net.Port) {
   var student = take_seat(port) else panic("a student had no seat")
   _ = say(edit student.connection, "claim", "ok:")
@@ -64,6 +66,7 @@ fn send_heaviest_lines(port: net.Port) {
     "group " + "x".repeat(1018),
     "group " + "*".repeat(1018),
     "group " + "x*".repeat(509),
+    "status".pad_end(1024),
   ] {
     student.connection.send("{line}\n".repeat(200))
     for _ in 0..200 { _ = read_reply(edit student.connection) }
