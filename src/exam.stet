@@ -26,6 +26,7 @@ pub unique type Exam {
   claim every method { (old @credited).is_prefix_of(@credited) }
   claim @credited.is_empty() or @is_in_claim_mode()
   claim every claimed in @credited { claimed.holds_in(@hidden) }
+  claim every claimed in @credited { claimed.is_about(@hidden) }
   // Whichever method gives a credit, it's never for a guess.
   claim every claimed in @credited { is_forced(claimed, @hidden.size, @answers) }
   claim every i in 0..@credited.size, j in 0..i { @credited[i] != @credited[j] }
@@ -85,6 +86,16 @@ pub fn Exam.is_in_claim_mode(self) -> Bool { @questions_left() == 0 }
 
 // Full marks would tell the student which group is hidden, so it's withheld until claim mode.
 pub fn Exam.standing(self) -> Standing {
+  // These are the numbers that `defend` accepts, with the products that it takes them to cite.
+  claim result.answers.size == @answers.size
+  claim every n in 1..=@answers.size {
+    result.answers[n - 1] == Answer { number: n, product: @answers[n - 1] }
+  }
+
+  claim identical(result.credited, @credited) and result.questions_left == @questions_left()
+  claim (result.full_marks is none) == (@questions_left() > 0)
+  claim if result.full_marks is some(total) { truths.are_out_of(@credited, total, @hidden) }
+
   Standing {
     answers: List.filled_by(@answers.size, at => Answer { number: at + 1, product: @answers[at] }),
     credited: @credited,
@@ -217,6 +228,7 @@ pub fn Exam.finish(take self) -> Report {
   claim result.revealed == old @hidden and result.answers == old @answers
   claim result.revealed.agrees_with(result.answers)
   claim result.credited == old @credited
+  claim truths.are_out_of(result.credited, truths.full_marks(result.revealed), result.revealed)
 
   Report { revealed: @hidden, answers: @answers, credited: @credited }
 }

@@ -1,9 +1,11 @@
 // Proves that a student learns nothing of the table but its size and the products that they ask
-// for, until a claim of theirs is graded or the exam ends. Nothing calls this code.
+// for, until a claim of theirs is graded or the exam ends. The one exception is that in claim mode,
+// `status` shows full marks. Nothing calls this code.
 import ./commands { Command }
 import ./exam { Exam }
 import ./replies
 import ./talk
+import ./truths
 
 // Whether two exams have gone the same way so far. Their tables may differ in any other product.
 spec fn look_alike(first: Exam, second: Exam) -> Bool {
@@ -13,9 +15,12 @@ spec fn look_alike(first: Exam, second: Exam) -> Bool {
 }
 
 // Whether a student may tell the two tables apart by this command, which has to be a claim that's
-// graded or a question that they answer differently.
+// graded, a question that they answer differently, or a `status` in claim mode whose marks differ.
 spec fn may_tell_apart(first: Exam, second: Exam, command: Command?) -> Bool {
-  if first.questions_left() == 0 {
+  if first.questions_left() == 0 and command is some(:status) {
+    not identical(first.credited, second.credited)
+      or truths.full_marks(first.table()) != truths.full_marks(second.table())
+  } else if first.questions_left() == 0 {
     command is some(:defend(claimed, citations))
       and claimed.is_about(first.table())
       and citations.all(n => 1 <= n <= first.answers.size)
@@ -48,7 +53,9 @@ pub fn reply_keeps_the_secret(edit first: Exam, edit second: Exam, line: [u8]) -
   prove if must_agree and command is none { agree }
   prove if must_agree and command is some(:help | :rules | :finish | :enter_claim_mode) { agree }
   prove if must_agree and command is some(:groups) { agree }
-  prove if must_agree and command is some(:defend(_, _)) { agree }
+  prove if must_agree and command is some(:status) { agree }
+  prove if must_agree and command is some(:defend(_, _)) { look_alike(first, second) }
+  prove if must_agree and command is some(:defend(_, _)) { first_reply == second_reply }
   prove if must_agree and command is some(:ask(_, _)) { look_alike(first, second) }
   prove if must_agree and command is some(:ask(_, _)) { first_reply == second_reply }
   proof_only(not must_agree or agree)

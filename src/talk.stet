@@ -143,7 +143,7 @@ fn send_last(edit connection: listener.Connection, text: Str) {
 }
 
 // Runs one line against the exam.
-pub fn respond(edit sitting: Exam, line: [u8]) -> Next fails nothing {
+pub fn respond(edit sitting: Exam, line: [u8]) -> Next fails nothing uses nothing {
   // No line can lose a student's exam.
   claim never panics
   claim terminates
@@ -164,6 +164,11 @@ pub fn respond(edit sitting: Exam, line: [u8]) -> Next fails nothing {
     sitting.answers.size <= old sitting.answers.size + 1
       and sitting.questions_left() + sitting.answers.size
         == old sitting.questions_left() + old sitting.answers.size
+  }
+
+  // Replies depend only on the exam and the line, so `status` changes no other reply.
+  claim if commands.parse(line) returns :status {
+    identical(sitting, old sitting) and result == :reply(replies.status(sitting.standing()))
   }
 
   // A question or a claim reaches the exam as it was read, and the reply words the exam's answer.

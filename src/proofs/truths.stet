@@ -1,0 +1,88 @@
+// Why trying every pattern of bits finds each subgroup once, and why counting credits is enough.
+part of truths
+
+proof fn counting_is_enough(credited: [Statement], all: [Statement], world: Group) {
+  require are_different_truths(credited, world)
+  require are_different_truths(all, world), has_every_truth(all, world)
+  claim are_out_of(credited, all.size, world)
+
+  pigeonhole(credited, claimed => claimed, all)
+  if has_every_truth(credited, world) { pigeonhole(all, claimed => claimed, credited) }
+}
+
+spec fn bits_of(members: Set<Element>) -> Subset {
+  opaque
+
+  bits_below(members, group.max_size)
+}
+
+spec fn bits_below(members: Set<Element>, limit: Int) -> Subset {
+  require 0 <= limit <= group.max_size
+  decreases limit
+
+  if limit == 0 { return 0 }
+  lower = bits_below(members, limit - 1)
+  if members.has(limit - 1) { with_bit(lower, limit - 1) } else { lower }
+}
+
+spec fn with_bit(subset: Subset, element: Element) -> Subset {
+  opaque
+
+  claim every x in 0..12 { includes(result, x) == (x == element or includes(subset, x)) }
+
+  subset | (1 << element)
+}
+
+proof fn low_bits_are_members(members: Set<Element>, limit: Int) {
+  require 0 <= limit <= group.max_size
+  decreases limit
+  claim every x: Element {
+    includes(bits_below(members, limit), x) == (x < limit and members.has(x))
+  }
+
+  if limit > 0 { low_bits_are_members(members, limit - 1) }
+}
+
+proof fn bits_are_members(members: Set<Element>) {
+  claim every x: Element { includes(bits_of(members), x) == members.has(x) }
+
+  low_bits_are_members(members, group.max_size)
+}
+
+proof fn same_bits_same_subset(first: Subset, second: Subset) {
+  require every x in 0..12 { includes(first, x) == includes(second, x) }
+  claim first == second by bits
+}
+
+proof fn bits_are_unique(members: Set<Element>, subset: Subset) {
+  require every x: Element { members.has(x) == includes(subset, x) }
+  claim bits_of(members) == subset
+
+  bits_are_members(members)
+  same_bits_same_subset(bits_of(members), subset)
+}
+
+proof fn same_bits_same_set(first: Set<Element>, second: Set<Element>) {
+  claim (bits_of(first) == bits_of(second)) == (first == second)
+
+  bits_are_members(first)
+  bits_are_members(second)
+  if first == second { same_bits_same_subset(bits_of(first), bits_of(second)) }
+  if bits_of(first) == bits_of(second) {
+    pigeonhole(first.keys(), x => x, second.keys())
+    pigeonhole(second.keys(), x => x, first.keys())
+  }
+}
+
+proof fn low_bits_are_small(subset: Subset, size: group.GroupSize) {
+  require every x in 0..12 { x < size or not includes(subset, x) }
+  claim subset < (1 << size) by bits
+}
+
+proof fn every_set_has_bits(members: Set<Element>, world: Group) {
+  require every x in members { world.has(x) }
+  claim bits_of(members) < (1 << world.size)
+
+  bits_are_members(members)
+  low_bits_are_small(bits_of(members), world.size)
+}
