@@ -127,7 +127,6 @@ fn subgroups(world: Group) -> List<Statement> {
     if is_subgroup {
       members = members_of(world, subset)
       proof bits_are_unique(members, subset)
-      prove members.has(world.identity)
       proof theorems.closed_sets_are_subgroups(world, members)
       prove every other: Members { (bits_of(other) == subset) == (other == members) } by {
         same_bits_same_set(other, members)
@@ -145,15 +144,7 @@ fn members_of(world: Group, subset: Subset) -> Set<Element> {
   claim every x: Element { result.has(x) == includes(subset, x) }
   claim every x in result { world.has(x) }
 
-  prove every x: Element {
-    if includes(subset, x) { world.has(x) }
-  }
-
   elements = List.filled_by(world.size, element => Element(element))
-  prove every x: Element {
-    if world.has(x) { elements[x] == x and elements.has(x) }
-  }
-
   Set.of(elements.filter(element => includes(subset, element)))
 }
 

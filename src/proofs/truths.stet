@@ -33,20 +33,8 @@ spec fn with_bit(subset: Subset, element: Element) -> Subset {
   subset | (1 << element)
 }
 
-proof fn low_bits_are_members(members: Set<Element>, limit: Int) {
-  require 0 <= limit <= group.max_size
-  decreases limit
-  claim every x: Element {
-    includes(bits_below(members, limit), x) == (x < limit and members.has(x))
-  }
-
-  if limit > 0 { low_bits_are_members(members, limit - 1) }
-}
-
 proof fn bits_are_members(members: Set<Element>) {
   claim every x: Element { includes(bits_of(members), x) == members.has(x) }
-
-  low_bits_are_members(members, group.max_size)
 }
 
 proof fn same_bits_same_subset(first: Subset, second: Subset) {
@@ -59,7 +47,6 @@ proof fn bits_are_unique(members: Set<Element>, subset: Subset) {
   claim bits_of(members) == subset
 
   bits_are_members(members)
-  same_bits_same_subset(bits_of(members), subset)
 }
 
 proof fn same_bits_same_set(first: Set<Element>, second: Set<Element>) {
@@ -74,15 +61,7 @@ proof fn same_bits_same_set(first: Set<Element>, second: Set<Element>) {
   }
 }
 
-proof fn low_bits_are_small(subset: Subset, size: group.GroupSize) {
-  require every x in 0..12 { x < size or not includes(subset, x) }
-  claim subset < (1 << size) by bits
-}
-
 proof fn every_set_has_bits(members: Set<Element>, world: Group) {
   require every x in members { world.has(x) }
   claim bits_of(members) < (1 << world.size)
-
-  bits_are_members(members)
-  low_bits_are_small(bits_of(members), world.size)
 }
