@@ -41,6 +41,13 @@ unproved: the group is D3, but your citations don't show that it isn't C6 (rule 
 > subgroup a f by 2
   a*a = d, and d isn't in the set.
 false: it isn't true that {a, f} is a subgroup
+> status
+  [1] b*b = f
+  [2] f*a = a
+  You proved that f is the identity.
+  You proved that b has order 2.
+  You have 2 of 15 credits.
+ok: 0 questions left
 > reveal
   It was the dihedral group D3, the symmetries of a regular 3-gon.
   Row x, column y holds x*y.
@@ -55,7 +62,7 @@ false: it isn't true that {a, f} is a subgroup
   You proved that f is the identity.
   You proved that b has order 2.
   Your answers could have proved 3 more claims, such as: {b, f} is a subgroup.
-bye: you earned 2 credits
+bye: you earned 2 of 15 credits
 ```
 
 ## The protocol
@@ -72,10 +79,11 @@ The hidden group is one of the 18 that have 4, 6, 8, 9, 10 or 12 elements. You g
 | `abelian by 1 2 ...` | Claims that the group is abelian. |
 | `nonabelian by 1 2 ...` | Claims that it isn't. |
 | `group NAME by 1 2 ...` | Claims that it's this one of the groups that `groups` lists. |
+| `status` | Lists your answers by number, the claims that earned a credit, your mark and the questions left. It's free, and works in both modes. |
 | `groups` | Lists the groups that can be hidden at this size, whether each is abelian, and the orders of its elements. It's free, and works in both modes. |
 | `rules` | Prints [the checking rules](src/rules.txt). |
 | `help` | Lists the commands. |
-| `reveal` or `quit` | Shows the table and your credits, and closes the connection. |
+| `reveal` or `quit` | Shows the table and your credits out of full marks, and closes the connection. |
 
 A claim is `proved` if the cited answers establish it under the rules, `unproved` if it's true but they don't, and otherwise `false`, with a counterexample.
 
@@ -86,6 +94,8 @@ In a group's name, spaces round an `x` are optional, factors may come in any ord
 | `abelian` | The alphabetically first pair that doesn't commute. |
 | `nonabelian` | Products that would prove `abelian`, at most twice as many as the group has elements, and why they're enough. |
 | `group G` | The identity, and the powers of one more element of some order than G has. It's the smallest order of which the hidden group has more. |
+
+Full marks is the number of different true claims: one for the identity, one for each element's order, one for each subgroup, one for abelian or nonabelian, and one for the name. It doesn't depend on your questions, and runs from 10 for C4 to 31 for D6. Every exam ends with a line like `bye: you earned 2 of 15 credits`. Full marks would give the group away, so until claim mode `status` says only `You have 0 credits.`
 
 The ending counts the claims that your answers could have proved and you didn't. Its example is the group's name if you missed that, and otherwise abelian or nonabelian if you missed that.
 
@@ -116,8 +126,13 @@ Claims:
 - A claim is rejected as false exactly when it is false. A name is true if the table is that group's with its elements renamed, which holds for just one listed group.
 - The products in a counterexample come from the table, and the claim is false in any group that has them. For `nonabelian` that's any group of this size, and the products would prove `abelian` under the rules.
 
+Status and full marks:
+- `status` leaves your exam exactly as it was, and the reply to a line depends only on the exam and that line.
+- It lists exactly the answers that you can cite, under the numbers that you cite them by, and exactly the claims that earned a credit, in the order earned.
+- Full marks counts each true claim once, and nothing else. Your credits never exceed it, and equal it exactly when you've proved every true claim.
+
 The secret:
-- Until a claim of yours is graded or the exam ends, whatever ends it, replies tell you only the group's size and the products that you ask for. Two tables that agree on those give the same greeting and the same replies, errors included.
+- Until a claim of yours is graded or the exam ends, whatever ends it, replies tell you only the group's size and the products that you ask for. Two tables that agree on those give the same greeting and the same replies, errors included. The one exception is that in claim mode, `status` also tells you full marks.
 - Without `--seed`, each exam's table is drawn with 64 random bits of its own.
 
 The connection:
@@ -133,7 +148,7 @@ The ending:
 - They begin with a command as it was read, and end with the answer or verdict that's put into words. Reading and wording are only tested.
 - "The published rules" means [src/rules.stet](src/rules.stet), which restates [the text that students see](src/rules.txt). Only a reader can check that the two say the same thing.
 - "A listed group" means one of the tables that [src/collection.stet](src/collection.stet) generates. That they're all the groups of their sizes, under the right names, is only tested. That an exam's table is one of them, renamed, rests on the standard library's claim that a shuffle only reorders.
-- The proof of secrecy is about what replies say. It doesn't cover how long they take, or the fixed one-line goodbye of a connection whose exam hasn't begun. A verdict does give away more of the table, which is why there's no way back from claim mode.
+- The proof of secrecy is about what replies say. It doesn't cover how long they take, or the fixed one-line goodbye of a connection whose exam hasn't begun. A verdict does give away more of the table, and full marks gives away the group, which is why there's no way back from claim mode.
 - That an ending is noticed in time, and reaches you before a shutdown is over, is only tested.
 - A fresh table needn't be a new one. There are only 16 tables of size 4, so those come round often.
 - A connection can still be stopped by its limits on memory and processor time. Those are only tested to be enough.
@@ -142,7 +157,7 @@ The ending:
 That what's hidden is a group: each generated table is checked against the axioms before its exam starts, and one that failed would never be used.
 
 ### Only tested
-- Reading commands and wording replies. That includes the spellings of a name, the printed list of groups, counterexamples and table, which gap an `unproved` reply names, and the count and example of claims that you missed. Whole exams are run over the wire, compared with a plain model, and audited against the table that they reveal.
+- Reading commands and wording replies. That includes the spellings of a name, the printed list of groups, counterexamples, status, table and last line, which gap an `unproved` reply names, and the count and example of claims that you missed. Whole exams are run over the wire, compared with a plain model, and audited against the table that they reveal.
 - Which pair, order and elements a counterexample picks, and that one against `nonabelian` has at most twice as many products as there are elements.
 - That src/rules.stet has no slip in it: the checker is also compared with a separate, plain model of all nine rules.
 - That the collection is complete and rightly named.
