@@ -148,7 +148,7 @@ The ending:
 - They begin with a command as it was read, and end with the answer or verdict that's put into words. Reading and wording are only tested.
 - "The published rules" means [src/rules.stet](src/rules.stet), which restates [the text that students see](src/rules.txt). Only a reader can check that the two say the same thing.
 - "A listed group" means one of the tables that [src/collection.stet](src/collection.stet) generates. That they're all the groups of their sizes, under the right names, is only tested. That an exam's table is one of them, renamed, rests on the standard library's claim that a shuffle only reorders.
-- The proof of secrecy is about what replies say. It doesn't cover how long they take, or the fixed one-line goodbye of a connection whose exam hasn't begun. A verdict does give away more of the table, and full marks gives away the group, which is why there's no way back from claim mode.
+- The proof of secrecy is about what replies say. It doesn't cover how long they take, or the fixed one-line goodbye of a connection whose exam hasn't begun. A verdict does give away more of the table, and full marks usually gives away the group, which is why there's no way back from claim mode.
 - That an ending is noticed in time, and reaches you before a shutdown is over, is only tested.
 - A fresh table needn't be a new one. There are only 16 tables of size 4, so those come round often.
 - A connection can still be stopped by its limits on memory and processor time. Those are only tested to be enough.
