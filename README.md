@@ -122,34 +122,34 @@ Questions:
 
 Claims:
 - A claim is accepted exactly when the published rules lead to it from the answers that you cite, so a good proof is always paid. It earns a credit the first time, and never again. Nothing else earns one.
-- Whatever the rules say, a name is accepted only if no other listed group, however its elements are named, agrees with the answers you cited. Any other accepted claim, abelian and nonabelian included, is true in every group of that size that agrees with them.
+- A lucky guess is never accepted. A group's name is accepted only if no other listed group, however its elements are named, agrees with the answers that you cite. Any other claim is accepted only if it's true in every group of this size that agrees with them.
 - A claim is rejected as false exactly when it is false. A name is true if the table is that group's with its elements renamed, which holds for just one listed group.
 - The products in a counterexample come from the table, and the claim is false in any group that has them. For `nonabelian` that's any group of this size, and the products would prove `abelian` under the rules.
 
 Status and full marks:
-- `status` leaves your exam exactly as it was, and the reply to a line depends only on the exam and that line.
+- `status` leaves your exam exactly as it was, so it changes no other command's reply. Like any line, though, it begins an exam if it comes first, and breaks a silence.
 - It lists exactly the answers that you can cite, under the numbers that you cite them by, and exactly the claims that earned a credit, in the order earned.
 - Full marks counts each true claim once, and nothing else. Your credits never exceed it, and equal it exactly when you've proved every true claim.
 
 The secret:
 - Until a claim of yours is graded or the exam ends, whatever ends it, replies tell you only the group's size and the products that you ask for. Two tables that agree on those give the same greeting and the same replies, errors included. The one exception is that in claim mode, `status` also tells you full marks.
-- Without `--seed`, each exam's table is drawn with 64 random bits of its own.
+- Without `--seed`, each exam's draw is given 64 random bits of its own. That it uses them all is only tested.
 
 The connection:
 - It holds one exam, and only your own lines act on it. A line without its newline is never run.
 - Working out the reply to a line always finishes and never panics, whatever the line is. The same goes for the table and the total.
 
 The ending:
-- The table is shown only after you've sent a whole line, and then only on `reveal` or `quit`, or when the listener reports a shutdown, your silence or the end of your input.
-- Each of those sends it, unless a send fails. It's the table that your answers came from, with just the credits that you earned.
-- It's sent once. Nothing is sent after it, and no line is run.
+- The table is shown only after you've sent a whole line, and then only on `reveal` or `quit`, or when the server detects a shutdown, your silence or the end of your input.
+- Each of those gets a last reply, unless a send has failed. It's made from the table that your answers came from, and just the credits that you earned.
+- There's only one such reply. No other follows it, and no line is run after it.
 
 ### Where the proofs stop
-- They begin with a command as it was read, and end with the answer or verdict that's put into words. Reading and wording are only tested.
+- They begin with a command as it was read, and end with the answer, verdict, table or mark that's put into words. Reading, wording and sending are only tested. So it's only tested that every command that you send is run, and that its reply goes out whole and just once.
 - "The published rules" means [src/rules.stet](src/rules.stet), which restates [the text that students see](src/rules.txt). Only a reader can check that the two say the same thing.
 - "A listed group" means one of the tables that [src/collection.stet](src/collection.stet) generates. That they're all the groups of their sizes, under the right names, is only tested. That an exam's table is one of them, renamed, rests on the standard library's claim that a shuffle only reorders.
 - The proof of secrecy is about what replies say. It doesn't cover how long they take, or the fixed one-line goodbye of a connection whose exam hasn't begun. A verdict does give away more of the table, and full marks usually gives away the group, which is why there's no way back from claim mode.
-- That an ending is noticed in time, and reaches you before a shutdown is over, is only tested.
+- Detecting an ending is only tested: that you aren't cut off early, as before 30 minutes of silence, and that a real ending is noticed in time for the table to reach you.
 - A fresh table needn't be a new one. There are only 16 tables of size 4, so those come round often.
 - A connection can still be stopped by its limits on memory and processor time. Those are only tested to be enough.
 
@@ -157,11 +157,11 @@ The ending:
 That what's hidden is a group: each generated table is checked against the axioms before its exam starts, and one that failed would never be used.
 
 ### Only tested
-- Reading commands and wording replies. That includes the spellings of a name, the printed list of groups, counterexamples, status, table and last line, which gap an `unproved` reply names, and the count and example of claims that you missed. Whole exams are run over the wire, compared with a plain model, and audited against the table that they reveal.
+- Reading commands and wording replies. That includes the spellings of a name, which gap an `unproved` reply names, the count and example of claims that you missed, and that the printed products, numbers and marks are the proved ones. Whole exams are run over the wire, compared with a plain model, and audited against the table that they reveal.
 - Which pair, order and elements a counterexample picks, and that one against `nonabelian` has at most twice as many products as there are elements.
 - That src/rules.stet has no slip in it: the checker is also compared with a separate, plain model of all nine rules.
-- That the collection is complete and rightly named.
-- That a draw uses all 64 bits, can give every group, and seldom repeats a table of size 12. Nothing checks that the draw is exactly even, and its generator isn't a cryptographic one.
+- That the collection is complete and rightly named, and that the ending's `It was ...` names the right group.
+- That a draw can give every group, and seldom repeats a table of size 12. Nothing checks that the draw is exactly even, and its generator isn't a cryptographic one.
 - Blank and overlong lines, HTTP requests, and 300 students at once.
 - The line in front of an ending, and the error for a last line without its newline. Drawn exams are interrupted at any byte, and compared with what `reveal` gets.
 - That a shutdown takes at most 4 seconds, with students who read slowly or not at all, and that a class of 300 all get their tables.
