@@ -22,3 +22,24 @@ All of it was on the built server, over real sockets.
 
 ### What's called proved
 In a scratch copy, every claim was still proved with all of these slips in place: commands that aren't run, replies that are dropped or sent twice, an exam that's ended for silence when there was none, a draw that uses one bit of its seed, the wrong group after `It was`, and the wrong full marks in the last line. README.md already owned up to some of those gaps. It overstated what's proved about sending the ending and about detecting one. I found nothing overstated about grading, counting full marks or secrecy.
+
+## 2027-01-08, of 9d7384e
+
+No bug found. The code is the same as in the review above, so I looked where that one didn't.
+
+### What I tried
+All of it was on the built server, over real sockets.
+- What counterexamples say, beyond their products. In one table of each of the 18 groups, I claimed every identity, subset, order up to 25 and name of that size, and both abelian and nonabelian. That's 29,270 claims. The reasoning printed for each of the 28,903 false ones held in the revealed table, with the pair, order and elements that the tickets ask for.
+- A teacher's slips: bad options, seeds at and past both limits, a second copy on the port, and a restart straight after a shutdown. Also SIGINT twice with 300 students, SIGTERM to a suspended server, SIGQUIT, and a log that's closed or on a full disk. No student lost their ending. With SIGHUP ignored, as under `nohup`, an exam survives it, which gets round point 3 above.
+- What terminals and editors send: telnet's negotiation and urgent data, a byte order mark, UTF-16, arrow keys and backspaces. Each cost at most one error. And 100 sessions, with lines around the length limit, got the same replies whether sent whole, in pieces or a byte at a time.
+- What breaks a silence, over a real 31 minutes. `status`, a blank, bad or overlong line, or half a line at minute 20 each kept the exam open. So did the lines that 300 students sent to a server that was suspended across minute 30.
+- Exams begun by just a blank or overlong line, or left in mid-line, while 600 newcomers tried a server with 32 seats. All kept their seats.
+- Long use, with `STET_MEMORY=16M`: 3 million finished exams, 3 million reset connections, and one exam of 3 million lines. Memory leveled off under 7 MB, every newcomer got a seat, and the students who sat through it kept their exams.
+- Timing, which README.md leaves out of secrecy. Over about 8,600 exams of size 12, the five groups' median times for the greeting, `status` and a refused claim were within about 0.5 µs. One group's times spread over more than 10 µs.
+
+### For the owner to decide
+1. **A student can shop for an easy group.** The greeting gives the size, and connecting again is free. Of 30,000 connections without a seed, 3,284 got a group of 4, where full marks is far easier than in D6. Nothing is saved, so a teacher sees neither the attempts nor the mark. It matters if marks count.
+2. **A very slow reader with a large backlog loses the exam.** With `--seed 6`, I sent `rules` 300 times, closed the sending side, and read a steady 1 KB a second. The connection was reset after 153 KB of 483 KB, with no table or mark. A 75 s pause, as in a pager, did the same. Reading 4 KB a second, or pausing for 55 s, got everything, and so did a 386 KB backlog at every pace that I tried. It's the listener's 60 s limit on writing, so I don't count it as a bug, but rule 11 in NOTES.md says "so long as I'm still reading", and only a shutdown is noted as an exception.
+3. **A sound proof by cancellation earns nothing.** With `--seed 28`, `ask a b` and `ask b d` both give g. If a and b commuted, then `b*a = b*d`, so a would be d. Yet `nonabelian by 1 2` is `unproved`. That follows the published rules, since rule 1, though it's called Cancellation, only finds the identity.
+4. **A blocked log slows a shutdown.** With standard error going to a full pipe, one took 5.6 s, against the 4 s that's promised. All 30 students got their tables.
+5. **Brackets among citations needn't match.** `identity f by ]2[` is graded as `identity f by 2`, though NOTES.md allows them only "round" citations. I saw no harm in it.
