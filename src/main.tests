@@ -650,6 +650,36 @@ test "a shutdown shows a student the table and the total, without waiting for th
   })
 }
 
+// Like with_server, for a scenario that sends its own signals.
+fn with_process(scenario: fn(scenarios.HostProcess)) {
+  scenarios.run(main, autostart: false, () => {
+    server = scenarios.start_command("--listen 127.0.0.1:8090 --seed 28")
+    wait(1s)
+    scenario(server)
+  })
+}
+
+test "exams go on after SIGHUP, and newcomers are seated" with scenarios {
+  with_process(server => {
+    ask_and_claim("ann", "bb fa")
+    _ = say("ann", "identity f by 2")
+    for _ in 0..2 {
+      server.signal(:hup)
+      wait(1s)
+      expect server.exit_code() == none
+    }
+
+    expect say("ann", "order b 2 by 1 2") == "proved: b has order 2 (1 credit)"
+    expect receive("bo").ends_with("\nready: 8 questions about a b c d f g\n")
+
+    server.signal(:term)
+    ending = receive("ann")
+    expect ending.starts_with("  The server is shutting down.\n")
+    expect ending.ends_with("\nbye: you earned 2 of 15 credits\n")
+    expect server.wait_for_exit(4s) == 0
+  })
+}
+
 test "a shutdown first answers the lines that have arrived" with scenarios {
   with_server(() => {
     // The server is still sending the rules when the shutdown begins.
