@@ -900,6 +900,34 @@ test "however an exam is interrupted, it ends as reveal would have ended it" (
   })
 }
 
+// All that a student is sent in a drawn exam, and the exit code of the shutdown that follows it.
+fn sit_and_shut_down(server: scenarios.HostProcess, seed: u64) -> (Text, Int?) {
+  var rng = random.stream(seed, 1)
+  lines = untidy_exam(edit rng)
+  ann = net.connect("127.0.0.1", 8090)
+  wait(10ms)
+  for line in lines[..rng.below(lines.size)] { dribble(ann, "{line}\n", edit rng) }
+
+  server.signal(if rng.chance(0.5) { :term } else { :int })
+  (read_to_the_end(ann), server.wait_for_exit(4s))
+}
+
+test "SIGHUP changes nothing, whenever and however often it comes" (seed: u64) with scenarios {
+  var expected = ""
+  with_process(server => { expected = sit_and_shut_down(server, seed).0 })
+  with_process(server => {
+    disturbed = tasks.cancel_when(
+      () => sit_and_shut_down(server, seed),
+      () => {
+        var rng = random.stream(seed, 2)
+        while tasks.sleep(1ms * rng.below(30)) is :woke { server.signal(:hup) }
+      },
+    )
+
+    expect disturbed == (expected, 0)
+  })
+}
+
 // Every reply to these lines, apart from those to status.
 fn other_replies(lines: [Text]) -> List<Text> {
   var kept = List<Text>(), reply = ""

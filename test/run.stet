@@ -143,13 +143,46 @@ fn end_a_class(port: net.Port) {
   }
 }
 
-fn with_server<E>(port: net.Port, variables: List<exec.EnvVar>, trial: fn() fails E) {
+// A teacher's login drops while a student is thinking, and the server is stopped later.
+fn outlast_the_terminal(port: net.Port, stop_signal: unix.SignalKind) {
+  server = start_server(port, exec.Start { output: :terminal, error: :terminal })
+  var student = take_seat(port) else panic("a student had no seat")
+  Net.close(Exec.stream(server, :output) else panic("the server has no terminal"))
+  _ = tasks.sleep(200ms)
+  if Exec.has_ended(server) { panic("the server ended with its terminal") }
+
+  _ = say(edit student.connection, "ask b b", "answer: [2]")
+  if take_seat(port) is none { panic("a newcomer had no seat") }
+
+  // SIGHUP keeps coming until the very end of the shutdown.
+  _ = Exec.signal(server, stop_signal, false)
+  deadline = Clock.monotonic() + 10s
+  while not Exec.has_ended(server) and Clock.monotonic() < deadline {
+    _ = Exec.signal(server, :hup, false)
+  }
+
+  if exec.stop(server, :kill, 10s) is not :exited(0) { panic("the server didn't stop cleanly") }
+  ending = read_reply(edit student.connection)
+  if ending is not ["  The server is shutting down.", .., "bye: you earned 0 of 21 credits"] {
+    panic("a shutdown sent {ending}")
+  }
+}
+
+fn start_server(port: net.Port, start: exec.Start) -> exec.Child {
   program = Env.get("PROGRAM") else panic("PROGRAM isn't set")
   command = exec.any_program(program, ["--listen", "127.0.0.1:{port}", "--seed", seed])
-  start = exec.Start { output: :pipe, error: :inherit, settings: variables }
   :started(server) = exec.start(command, start) else panic("the server didn't start")
-  if Exec.stream(server, :output)?.next() is none { panic("the server didn't start") }
+  output = Exec.stream(server, :output) else panic("the server has no output")
+  var printed = List<u8>()
+  while not printed.contains("listening on") {
+    printed += output.next() else panic("the server didn't start")
+  }
 
+  server
+}
+
+fn with_server<E>(port: net.Port, variables: List<exec.EnvVar>, trial: fn() fails E) {
+  server = start_server(port, exec.Start { output: :pipe, error: :inherit, settings: variables })
   trial()
 
   // On Windows, :term is a kill.
@@ -170,5 +203,9 @@ fn main() {
   little_memory = exec.EnvVar { name: "STET_MEMORY", value: "16M" }
   with_server(port, [little_memory], () => outlast_a_flood(port))
 
-  if Process.system() is not :windows { end_a_class(port) }
+  if Process.system() is not :windows {
+    end_a_class(port)
+    outlast_the_terminal(port, :term)
+    outlast_the_terminal(port, :int)
+  }
 }
