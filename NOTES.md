@@ -22,6 +22,7 @@
 16. `status` changes nothing: every other reply in my exam is what it would have been without it.
 17. `status` lists exactly the answers that I can cite, under the numbers that I cite them by, and exactly the claims that earned me a credit.
 18. My credits never exceed full marks, and equal it only when I've proved every true claim.
+19. Closing the server's terminal never ends my exam.
 
 ## Other rules
 - An exam lasts for one connection, and can't be resumed. Nothing is saved.

@@ -9,6 +9,8 @@ A TCP tutor for group theory. It hides a small group behind shuffled names, answ
 
 Connect with any line-based client, such as `nc 127.0.0.1 9000`. Each connection is one exam. With `--seed`, every student gets the same table. Leave it out to give each a fresh one.
 
+The server outlives its terminal. Closing that, or sending SIGHUP, changes nothing. To stop the server, press Ctrl-C, or send it SIGTERM or SIGINT from any terminal, as with `kill PID`, where `pgrep -f tmp/main` gives the PID. Each student who has begun an exam is then sent their table and mark.
+
 `--seed` is meant for practice and demonstrations, and not for marks that count, since a student can reveal the table on one connection and use it on another.
 
 There's no limit on an exam's length, or on the connections from a local address, since a class may share one. So one client on the local network can take every seat.
@@ -165,6 +167,7 @@ That what's hidden is a group: each generated table is checked against the axiom
 - Blank and overlong lines, HTTP requests, and 300 students at once.
 - The line in front of an ending, and the error for a last line without its newline. Drawn exams are interrupted at any byte, and compared with what `reveal` gets.
 - That a shutdown takes at most 4 seconds, with students who read slowly or not at all, and that a class of 300 all get their tables.
+- That SIGHUP and a closed terminal change nothing, even during a shutdown.
 - That a full server turns newcomers away, and that one client's flood of commands doesn't end other students' exams.
 
 Which silent student gives way to a newcomer at a full server is left to the standard listener, and isn't tested here.

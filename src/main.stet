@@ -21,6 +21,10 @@ claim never uses network except [listener.serve, talk.handle_connection, talk.se
 
 // The exit code is 2 for a bad option, and 1 for any other failure.
 fn main() {
+  // Exams can't be resumed, so the server outlives its terminal. This returns at once, and from
+  // then on SIGHUP is only counted. Unlike sockets.ignore_signals, that lasts right up to the exit.
+  _ = Reload.wait(-1)
+
   Options { listen: address, seed } = cli.read<Options>("examiner")
   has_listened = listener.serve(
     address.host,
