@@ -8,6 +8,7 @@ import ./names { name }
 import ./plain_rules { Facts }
 import ./replies as wording
 import ./statement { Statement }
+import ./truths
 
 // This seed hides D3, in which f is the identity, a and d are turns, and b, c and g are flips.
 //
@@ -260,10 +261,13 @@ test "the largest size has five groups" with scenarios {
   })
 }
 
-// Asks for products that are written as in "ab ba", and then enters claim mode.
-fn ask_and_claim(student: Str, products: Str) {
+// Asks for products that are written as in "ab ba".
+fn ask_all(student: Str, products: Str) {
   for pair in products.words() { _ = say(student, "ask {pair[..1]} {pair[1..]}") }
+}
 
+fn ask_and_claim(student: Str, products: Str) {
+  ask_all(student, products)
   expect say(student, "claim").ends_with("ok: in claim mode, make your claims, or type help")
 }
 
@@ -553,6 +557,28 @@ test "the total is out of the hidden group's full marks" with scenarios {
   expect collection.draw(seed).name == hidden
   with_seed(seed, () => {
     expect say("ann", "reveal").ends_with("\nbye: you earned 0 of {full_marks} credits")
+  })
+}
+
+// Makes every true claim about this seed's group, citing all the answers, and returns the verdicts.
+fn claim_everything(student: Str, seed: u64, answers: Int) -> List<Text> {
+  citations = List.filled_by(answers, i => "{i + 1}").join(" ")
+  claims = truths.about(collection.draw(seed).group)
+  claims.map(claimed => say(student, "{typed(claimed)} by {citations}"))
+}
+
+test "eleven questions earn full marks in C2 x C2 x C2" with scenarios {
+  with_seed(33, () => {
+    expect receive("ann").ends_with("\nready: 11 questions about a b c d f g h j\n")
+    ask_all("ann", "aa hh bb ab jj cc ac gg bc")
+    expect say("ann", "ask d d") == "answer: [10] d*d = h (1 question left)"
+    expect say("ann", "ask j c") == "answer: [11] j*c = f (0 questions left, so claim mode begins)"
+    expect say("ann", "ask a d") == "error: the questions are over"
+
+    verdicts = claim_everything("ann", 33, answers: 11)
+    expect verdicts.count(verdict => verdict.ends_with(" (1 credit)")) == 27
+    expect verdicts.has(`proved: {a, b, c, d, f, g, h, j} is a subgroup (1 credit)`)
+    expect say("ann", "reveal").ends_with("\nbye: you earned 27 of 27 credits")
   })
 }
 
