@@ -582,6 +582,44 @@ test "eleven questions earn full marks in C2 x C2 x C2" with scenarios {
   })
 }
 
+// For each group, as its seed above names the elements, questions from whose answers the whole
+// table follows. A search found them. The rules don't depend on the names, so one seed stands for
+// all.
+const best_questions: Map<Text, Text> = Map.of_pairs([
+  ("C4", "ad bc bd cb da dd"),
+  ("C2 x C2", "aa ab bc bd ca db"),
+  ("C6", "aa ac bc cd da dd fa"),
+  ("D3", "ad ag bg cb dc dg fc gb"),
+  ("C8", "bd bg df dj ff ga ha hc jg"),
+  ("C4 x C2", "ca cd cf db dc dd df hd hj jd"),
+  ("C2 x C2 x C2", "bj cf cg dc fc ga gf gg hd jg jj"),
+  ("D4", "ag aj bc dh fa gg ha hc hh"),
+  ("Q8", "af ah bd ca cf fa gf hb jc jf"),
+  ("C9", "bc cj dc fa ff gb gk hf ja kc"),
+  ("C3 x C3", "ac ad aj bf cg df fd fg hc jh kb"),
+  ("C10", "bf cg dh ga gc gh ha jg kh kk mc mh"),
+  ("D5", "aa af ck cm dk fd fm gm hb kc mf mj"),
+  ("C12", "ag ah bm cf cm dg dm jh md mh mk na nm pd"),
+  ("C6 x C2", "af ah bh dh dm fk fn hf jh kk mc mp nk pg"),
+  ("D6", "ab an bj cb dn dp hh kk ma mj na nc nd nk"),
+  ("Dic3", "bg cj dh gg gh gm kc km mg mk mm mn pg pn"),
+  ("A4", "aj cf dd dj dk gc gd jg kc mb nb ng nh pn"),
+])
+
+test "whichever group is hidden, some choice of questions earns full marks" with scenarios {
+  sizes = List.filled_by(group.max_size, i => i + 1)
+  hidden = each(sizes.flat_map(size => collection.candidates(size)).map(listed => listed.name()))
+  (seed, _, full_marks) =
+    full_marks_by_seed.first_where(entry => entry.1 == hidden) else panic("no such group")
+  questions = best_questions.get(hidden) else panic("no questions are known for this group")
+  with_seed(seed, () => {
+    ask_and_claim("ann", questions)
+    _ = claim_everything("ann", seed, answers: questions.words().count())
+    expect status_line(say("ann", "reveal"))
+      == "bye: you earned {full_marks} of {full_marks} credits"
+  })
+}
+
 test "the example of a missed claim is the name, or else whether it's abelian" with scenarios {
   with_server(() => {
     ask_and_claim("ann", "ab ba")
