@@ -23,6 +23,8 @@
 17. `status` lists exactly the answers that I can cite, under the numbers that I cite them by, and exactly the claims that earned me a credit.
 18. My credits never exceed full marks, and equal it only when I've proved every true claim.
 19. Closing the server's terminal never ends my exam.
+20. Whichever group is hidden, some choice of questions within my limit earns full marks.
+21. The number of questions that I get depends only on the group's size.
 
 ## Other rules
 - An exam lasts for one connection, and can't be resumed. Nothing is saved.

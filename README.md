@@ -69,7 +69,7 @@ bye: you earned 2 of 15 credits
 
 ## The protocol
 
-The hidden group is one of the 18 that have 4, 6, 8, 9, 10 or 12 elements. You get two more questions than it has elements.
+The hidden group is one of the 18 that have 4, 6, 8, 9, 10 or 12 elements. You get two more questions than it has elements, except that a group of 8 gets 11. Whichever group is hidden, some choice of that many questions earns full marks.
 
 | Command | What it does |
 |-|-|
@@ -119,6 +119,7 @@ Each reply ends with its only unindented line, which begins with `ready:`, `answ
 
 Questions:
 - An exam's table never changes. Every answer agrees with it, and it's the table that is handed over at the end.
+- The number of questions that you get depends only on the group's size.
 - A question about the group's elements is answered whenever you have one left. A new one costs exactly one, and a repeat costs nothing. You never get more answers than the limit, or any in claim mode.
 - Only `ask` and `claim` use up questions, and no answer or credit is ever taken back.
 
@@ -163,6 +164,7 @@ That what's hidden is a group: each generated table is checked against the axiom
 - Which pair, order and elements a counterexample picks, and that one against `nonabelian` has at most twice as many products as there are elements.
 - That src/rules.stet has no slip in it: the checker is also compared with a separate, plain model of all nine rules.
 - That the collection is complete and rightly named, and that the ending's `It was ...` names the right group.
+- That full marks is within reach. A test earns it in one table of each group, with questions that were chosen knowing that table.
 - That a draw can give every group, and seldom repeats a table of size 12. Nothing checks that the draw is exactly even, and its generator isn't a cryptographic one.
 - Blank and overlong lines, HTTP requests, and 300 students at once.
 - The line in front of an ending, and the error for a last line without its newline. Drawn exams are interrupted at any byte, and compared with what `reveal` gets.

@@ -19,7 +19,7 @@ pub unique type Exam {
   claim every method { @hidden == old @hidden }
   claim collection.is_listed(@hidden)
   claim @hidden.agrees_with(@answers)
-  claim @answers.size <= @hidden.size + spare_questions
+  claim @answers.size <= question_limit(@hidden.size)
   // There's no way back from claim mode, whose verdicts give away more of the table.
   claim every method { @questions_left() <= old @questions_left() }
   claim every method { (old @answers).is_prefix_of(@answers) }
@@ -62,13 +62,16 @@ pub data Standing {
   questions_left: Int,
 }
 
-// A student gets one question for each element, and this many more.
-const spare_questions = 2
+// Full marks in C2 x C2 x C2 takes 11 questions. The other groups of 8 get as many, or the greeting
+// would tell them apart.
+fn question_limit(size: group.GroupSize) -> Int {
+  if size == 8 { 11 } else { size + 2 }
+}
 
 pub fn Exam.new(hidden: Group) -> Exam {
   proved require collection.is_listed(hidden)
   claim result.hidden == hidden and result.answers.is_empty() and result.credited.is_empty()
-  claim result.questions_left() == hidden.size + 2
+  claim result.questions_left() == if hidden.size == 8 { 11 } else { hidden.size + 2 }
 
   Exam { hidden }
 }
@@ -79,7 +82,7 @@ pub spec fn Exam.table(self) -> Group { @hidden }
 pub fn Exam.group_size(self) -> group.GroupSize { @hidden.size }
 
 pub fn Exam.questions_left(self) -> Int {
-  if @has_stopped_asking { 0 } else { @hidden.size + spare_questions - @answers.size }
+  if @has_stopped_asking { 0 } else { question_limit(@hidden.size) - @answers.size }
 }
 
 pub fn Exam.is_in_claim_mode(self) -> Bool { @questions_left() == 0 }

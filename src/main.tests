@@ -560,6 +560,24 @@ test "the total is out of the hidden group's full marks" with scenarios {
   })
 }
 
+table promised_questions(size: Int) -> Int {
+  4    => 6
+  6    => 8
+  8    => 11
+  9    => 11
+  10   => 12
+  12   => 14
+  else => panic("no group has this size")
+}
+
+test "the number of questions depends only on the group's size" with scenarios {
+  (seed, _, _) = each(full_marks_by_seed)
+  promised = promised_questions(collection.draw(seed).group.size)
+  with_seed(seed, () => {
+    expect receive("ann").contains("\nready: {promised} questions about ")
+  })
+}
+
 // Makes every true claim about this seed's group, citing all the answers, and returns the verdicts.
 fn claim_everything(student: Str, seed: u64, answers: Int) -> List<Text> {
   citations = List.filled_by(answers, i => "{i + 1}").join(" ")
@@ -1214,7 +1232,7 @@ type ModelExam {
 }
 
 fn ModelExam.questions_left(self) -> Int {
-  if @has_stopped_asking { 0 } else { @hidden.size + 2 - @answers.size }
+  if @has_stopped_asking { 0 } else { promised_questions(@hidden.size) - @answers.size }
 }
 
 fn ModelExam.new(drawn: collection.NamedGroup) -> ModelExam {
