@@ -897,6 +897,19 @@ test "input that ends before a whole line gets nothing" with scenarios {
   with_server(() => { expect pipe_in(each("", "reveal", "x".repeat(3000))) == "" })
 }
 
+test "a student who pauses in reading gets every reply, and then the ending" with scenarios {
+  pause = each(75s, 29m)
+  with_seed(6, () => {
+    ann = net.connect("127.0.0.1", 8090)
+    ann.add("rules\n".repeat(300))
+    Net.shutdown(ann)
+    wait(pause)
+    received = read_to_the_end(ann)
+    expect received.contains(" n p\n" + "{wording.rules()}\n".repeat(300) + "  Your input ended.\n")
+    expect received.ends_with("\nbye: you earned 0 of 21 credits\n")
+  })
+}
+
 // The ways that an exam can end without the student's word.
 table Interruption | notice: Str {
   shutdown         | "  The server is shutting down.\n"
