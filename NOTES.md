@@ -22,7 +22,7 @@
 16. `status` changes nothing: every other reply in my exam is what it would have been without it.
 17. `status` lists exactly the answers that I can cite, under the numbers that I cite them by, and exactly the claims that earned me a credit.
 18. My credits never exceed full marks, and equal it only when I've proved every true claim.
-19. Closing the server's terminal never ends my exam.
+19. Closing the server's terminal never ends my exam, and nor does a pause of under 30 minutes in my reading.
 20. Whichever group is hidden, some choice of questions within my limit earns full marks.
 21. The number of questions that I get depends only on the group's size.
 
@@ -45,5 +45,7 @@
 - Like any other line, `status` begins an exam if it comes first, and breaks a silence.
 - Only the end of the input reports a line without its newline. A shutdown or a silence drops it without an error. So does the end of the input if it's blank, however long it is.
 - A shutdown answers a student's waiting lines for up to a second, and drops the rest so that the table can be sent. It takes at most 4 seconds, so a student who has left a great many replies unread may miss the table.
+- Reading doesn't break a silence, so a pause in reading counts toward one.
+- A finished exam keeps its seat until its ending has all reached the student's machine, or has been held up for 30 minutes. What the student sends meanwhile is dropped.
 - A broken connection ends the exam without the table.
 - The server seats one student for each 512 KB of its memory, if it has the file descriptors. When it's full, a newcomer may take the place of a student who hasn't sent a whole line yet, and is otherwise told that it's full.

@@ -109,6 +109,8 @@ Once you've sent a whole line, an exam that ends in one of these ways gets the r
 | 30 minutes of silence | `You were silent for too long.` |
 | The end of your input, as from a piped file | `Your input ended.` |
 
+You may pause in your reading, as in a pager, for up to 30 minutes. If your replies are held up for longer than that, the connection may be closed without the table. With a large backlog, the server only sees that you're reading when your machine takes more of it, which it does in steps of up to a few hundred KB.
+
 End each command with a newline. A last line without one is never run, since it may have been cut short, and an `error:` says so before the exam ends. In a claim, name each element by its letter, and not as a product.
 
 Each reply ends with its only unindented line, which begins with `ready:`, `answer:`, `ok:`, `proved:`, `unproved:`, `false:`, `error:` or `bye:`.
@@ -169,6 +171,7 @@ That what's hidden is a group: each generated table is checked against the axiom
 - Blank and overlong lines, HTTP requests, and 300 students at once.
 - The line in front of an ending, and the error for a last line without its newline. Drawn exams are interrupted at any byte, and compared with what `reveal` gets.
 - That a shutdown takes at most 4 seconds, with students who read slowly or not at all, and that a class of 300 all get their tables.
+- That a pause of under 30 minutes in reading loses nothing. [slow/pauses.stet](slow/pauses.stet) also tries it in real time.
 - That SIGHUP and a closed terminal change nothing, even during a shutdown.
 - That a full server turns newcomers away, and that one client's flood of commands doesn't end other students' exams.
 

@@ -808,6 +808,23 @@ test "students who read nothing hold up neither a shutdown nor another's table" 
   })
 }
 
+test "a shutdown keeps to its time while an earlier ending is still unread" with scenarios {
+  has_input_ended = each(false, true)
+  with_server(() => {
+    ann = net.connect("127.0.0.1", 8090)
+    ann.add("rules\n".repeat(30) + "reveal\n")
+    if has_input_ended { Net.shutdown(ann) }
+    wait(1m)
+
+    since = checkpoint()
+    send_sigterm()
+    expect since.exit_codes() == [0]
+    elapsed_ms = checkpoint().at - since.at
+    expect elapsed_ms <= 4000
+    expect read_to_the_end(ann).ends_with("rules\n{d3_table}\nbye: you earned 0 of 15 credits\n")
+  })
+}
+
 test "a connection that hasn't sent a whole line is told goodbye, without the table"
     with scenarios {
   sent = each("", "reveal", "x".repeat(3000))

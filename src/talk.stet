@@ -4,6 +4,7 @@ import tasks
 import server/listener
 import ./collection { NamedGroup }
 import ./commands
+import ./delivery
 import ./exam { Exam }
 import ./input
 import ./replies
@@ -13,12 +14,16 @@ const line_too_long: Text = "error: a line may have at most {input.max_line_size
 // About twice what an exam holds at most, which is when its longest lines arrive many at a time.
 const memory_per_exam = 256 << 10
 
+// How long a student may go without typing, or without reading. They need time to think.
+const max_pause = 30m
+
 // How long a canceled connection may take to send. That can come on top of the 3.4 s that a
 // shutdown gives connections, so it has to be short.
 const last_reply_timeout = 250ms
 
 pub const options: listener.Options = listener.Options {
-  idle_timeout: 30m,  // A student needs time to think.
+  idle_timeout: max_pause,
+  write_timeout: max_pause,
   shutdown_timeout: 4s,
   files_per_connection: 0,
   memory_per_connection: memory_per_exam,
@@ -88,6 +93,7 @@ pub fn handle_connection(edit connection: listener.Connection, hidden: NamedGrou
 
   claim never uses network except [
     send_line,
+    delivery.finish,
     listener.Connection.read_line,
     listener.Connection.skip_line,
     listener.Connection.peek,
@@ -140,6 +146,7 @@ fn send_last(edit connection: listener.Connection, text: Str) {
   }
 
   connection.mark_idle()  // Or a canceled connection would be reset, as if its reply were partial.
+  delivery.finish(connection.socket, max_pause)
 }
 
 // Runs one line against the exam.
