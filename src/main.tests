@@ -232,6 +232,31 @@ test "a product among a subgroup's members isn't graded as its factors" with sce
   })
 }
 
+test "stray brackets among citations are refused, in either mode" with scenarios {
+  with_server(() => {
+    refusal = "error: cite each answer by its number"
+    ask_all("ann", "bb fa")
+    expect say("ann", "identity f by ]2[") == refusal
+    _ = say("ann", "claim")
+    for citations in ["]2[", "[2", "2}", `{2]`] {
+      expect say("ann", "identity f by {citations}") == refusal
+    }
+
+    expect say("ann", `order b 2 by {[1}, 2]`) == refusal
+    expect say("ann", "status").contains("\n  You have 0 of 15 credits.\n")
+  })
+}
+
+test "citations may be put in any brackets that match" with scenarios {
+  with_server(() => {
+    ask_and_claim("ann", "bb fa")
+    expect say("ann", "order b 2 by [1] [2]") == "proved: b has order 2 (1 credit)"
+    for citations in ["[1][2]", "[1, 2]", `{1 2}`, `{[1], [2]}`] {
+      expect say("ann", "order b 2 by {citations}") == "proved: b has order 2 (already credited)"
+    }
+  })
+}
+
 test "the groups of this size are listed for free, in either mode" with scenarios {
   with_seed(each(28, 37), () => {
     listing = """
