@@ -35,6 +35,28 @@ test "a mark that's out of place is refused" {
   expect parse(each("claim *", `claim {}`)) fails :unknown_command
 }
 
+// Brackets match if striking out adjacent pairs leaves none.
+fn cancels_out(brackets: Str) -> Bool {
+  shorter = brackets.replace("[]", "").replace(`{}`, "")
+  if shorter == brackets { brackets.is_empty() } else { cancels_out(shorter) }
+}
+
+test "citations are read just if their brackets match, however they're arranged" {
+  var arrangements: List<Text> = [""]
+  for _ in 0..7 {
+    arrangements =
+      arrangements.flat_map(text => ["[", "]", `{`, "}", "1,"].map(next => text + next))
+    for text in arrangements {
+      outcome: Command? = parse("abelian by {text}") catch :not_a_citation { none }
+      if cancels_out(text.replace("1,", "")) {
+        expect (text, outcome) == (text, :defend(:abelian, List.filled(text.count("1"), 1)))
+      } else {
+        expect (text, outcome) == (text, none)
+      }
+    }
+  }
+}
+
 test "a statement may come with no citations" {
   expect parse(each("identity a", "identity a by")) == :defend(:identity(0), [])
 }
