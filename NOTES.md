@@ -35,7 +35,7 @@
 - The trivial subgroup and the whole group count as subgroups, and need evidence like any other. A member that's listed twice counts once.
 - Elements are named by letters, leaving out e, i, l and o.
 - Case doesn't matter, commas count as spaces, and a claim may begin with the word `claim`.
-- A question may be written `ask a*b`, and `{ }` or `[ ]` may go round a subgroup's whole list of members, or round citations. Anywhere else those marks get an error, so a claim can't name an element as a product.
+- A question may be written `ask a*b`, and `{ }` or `[ ]` may go round a subgroup's whole list of members, or round citations. After `by` they may be nested, but each has to be closed by its own kind, the innermost first. Anywhere else those marks get an error, so a claim can't name an element as a product.
 - `V4` may be a factor, so `V4 x C2` names C2 x C2 x C2. No other isomorphism is applied to a name, so `S3 x C2` doesn't name D6. A factor can't have a space in it.
 - Before claim mode, a name that's listed at no size is told to try `groups`, and one that's listed at any size is told to type `claim` first.
 - A false `nonabelian` shows that some elements commute with each other, and how each of the rest is made from them.

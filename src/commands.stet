@@ -50,8 +50,7 @@ pub fn parse(line: [u8]) -> Command fails SyntaxError {
 
 fn parse_defense(words: [Str]) -> Command {
   at = words.find("by") else return :defend(parse_statement(words), [])
-  citations = words[at + 1..].filter(word => word is not "[" | "]" | "\{" | "}")
-  :defend(parse_statement(words[..at]), citations.map(word => parse_citation(word)))
+  :defend(parse_statement(words[..at]), parse_citations(words[at + 1..]))
 }
 
 fn parse_statement(words: [Str]) -> Statement {
@@ -111,7 +110,20 @@ fn parse_order(word: Str) -> Order {
   Order.of(number) else fail SyntaxError.not_an_order
 }
 
-fn parse_citation(word: Str) -> Int { word.to_int() else fail SyntaxError.not_a_citation }
+fn parse_citations(words: [Str]) -> List<Int> {
+  var citations = List<Int>(), closers = List<Str>()
+  for word in words {
+    match word {
+      "[" => closers.push("]")
+      "\{" => closers.push("}")
+      "]" | "}" => if closers.pop() != word { fail SyntaxError.not_a_citation }
+      else => citations.push(word.to_int() else fail SyntaxError.not_a_citation)
+    }
+  }
+
+  if not closers.is_empty() { fail SyntaxError.not_a_citation }
+  citations
+}
 
 fn parse_element(word: Str) -> Element {
   names.element_named(word) else fail SyntaxError.not_a_name

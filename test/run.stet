@@ -62,6 +62,7 @@ fn send_heaviest_lines(port: net.Port) {
   for line in [
     "*".repeat(1024),
     "identity a by " + "[]".repeat(505),
+    "identity a by " + "[".repeat(1010),
     "subgroup" + " a".repeat(508),
     "group " + "x".repeat(1018),
     "group " + "*".repeat(1018),
