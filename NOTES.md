@@ -1,8 +1,5 @@
 # Notes
 
-## Open questions
-- Should `status` show full marks while I can still ask questions? Its ticket makes no exception, but full marks would give the group away (among groups of 6, 13 is C6 and 15 is D3), and rule 7 forbids that. So until claim mode, that line reads `You have 0 credits.`
-
 ## Rules that must always hold
 1. What's hidden really is a group.
 2. Every answer that I get agrees with one table, which is fixed at the start and revealed at the end.

@@ -13,6 +13,11 @@ The server outlives its terminal. Closing that, or sending SIGHUP, changes nothi
 
 `--seed` is meant for practice and demonstrations, and not for marks that count, since a student can reveal the table on one connection and use it on another.
 
+Even without a seed, a mark may not show what a student understands:
+- The greeting gives the group's size, so a student can connect again until the group is small.
+- False and unproved claims cost nothing, and nor do extra citations. So a student can send every possible claim with every citation, and earn all that their answers could prove.
+- Nothing is recorded. You won't see the attempts, the claims or the mark unless you watch the exam.
+
 There's no limit on an exam's length, or on the connections from a local address, since a class may share one. So one client on the local network can take every seat.
 
 Here is an exam with that seed. The student types what follows each `>`.
