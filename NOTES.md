@@ -42,7 +42,7 @@
 - Like any other line, `status` begins an exam if it comes first, and breaks a silence.
 - Only the end of the input reports a line without its newline. A shutdown or a silence drops it without an error. So does the end of the input if it's blank, however long it is.
 - A shutdown answers a student's waiting lines for up to a second, and drops the rest so that the table can be sent. It takes at most 4 seconds, so a student who has left a great many replies unread may miss the table.
-- Reading doesn't break a silence, so a pause in reading counts toward one.
+- A silence is timed from when the server has answered every line, even if the student has yet to read those replies.
 - A finished exam keeps its seat until its ending has all reached the student's machine, or has been held up for 30 minutes. What the student sends meanwhile is dropped.
 - A broken connection ends the exam without the table.
 - The server seats one student for each 512 KB of its memory, if it has the file descriptors. When it's full, a newcomer may take the place of a student who hasn't sent a whole line yet, and is otherwise told that it's full.
