@@ -1,27 +1,19 @@
 # Notes
 
 ## Rules that must always hold
-1. What's hidden really is a group.
-2. Every answer that I get agrees with one table, which is fixed at the start and revealed at the end.
-3. I get all the questions that I was promised, and no more.
-4. I get proof credit if, and only if, the products that I cite establish my claim under the published rules. A lucky guess earns nothing.
-5. My claim is called false exactly when it is false, and then I'm shown products from the table that are enough by themselves to refute it.
-6. No claim earns credit twice, and nothing earns credit once the table has been shown.
-7. Until claim mode, I learn only the group's size and the products that I ask for, unless the exam ends, whatever ends it.
-8. Unless the server has a `--seed`, my table is drawn afresh, so one that I've seen doesn't give away the next.
-9. A line that's refused costs me nothing, and never ends my exam.
-10. Nothing that another client sends can end my exam once I've begun it.
-11. Once I've begun an exam, and so long as I'm still reading, a shutdown, my silence or the end of my input shows me the table that my answers came from and my true total, just once.
-12. Once the table has been shown, no line of mine is run.
-13. A line without its newline never spends a question or earns a credit.
-14. Naming the group earns credit only if no other listed group, however its elements are named, agrees with the answers that I cite.
-15. Abelian or nonabelian earns credit only if that's true of every group of this size that agrees with the answers that I cite.
-16. `status` changes nothing: every other reply in my exam is what it would have been without it.
-17. `status` lists exactly the answers that I can cite, under the numbers that I cite them by, and exactly the claims that earned me a credit.
-18. My credits never exceed full marks, and equal it only when I've proved every true claim.
-19. Closing the server's terminal never ends my exam, and nor does a pause of under 30 minutes in my reading.
-20. Whichever group is hidden, some choice of questions within my limit earns full marks.
-21. The number of questions that I get depends only on the group's size.
+1. What's hidden really is a group. Every answer that I get agrees with its one table, which is fixed at the start.
+2. Unless the server has a `--seed`, my table is drawn afresh, so one that I've seen doesn't give away the next.
+3. I get all the questions that I was promised, and no more. Their number depends only on the group's size.
+4. Until claim mode, I learn only the group's size and the products that I ask for, unless the exam ends, whatever ends it.
+5. I get proof credit if, and only if, the answers that I cite establish my claim under the published rules. A lucky guess earns nothing: a name has to be that of the only listed group that agrees with those answers, however its elements are named, and any other claim has to be true of every group of this size that agrees with them.
+6. My claim is called false exactly when it is false, and then I'm shown products from the table that are enough by themselves to refute it.
+7. No claim earns credit twice. My credits never exceed full marks, and equal it only when I've proved every true claim.
+8. Whichever group is hidden, some choice of questions within my limit earns full marks.
+9. `status` lists exactly the answers that I can cite, under the numbers that I cite them by, and exactly the claims that earned me a credit. Every other reply in my exam is what it would have been without it.
+10. A line that's refused, or that lacks its newline, never spends a question or earns a credit.
+11. Once I've begun my exam, none of these ends it: a line that's refused, anything that another client sends, closing the server's terminal, or a pause of under 30 minutes in my reading.
+12. Once I've begun my exam, and so long as I'm still reading, `reveal`, `quit`, a shutdown, my silence or the end of my input shows me the table that my answers came from and my true total, just once.
+13. Once the table has been shown, no line of mine is run, and nothing earns credit.
 
 ## Other rules
 - An exam lasts for one connection, and can't be resumed. Nothing is saved.
