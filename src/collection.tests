@@ -1,3 +1,5 @@
+import ./known_groups
+
 // The orders of a group's elements, which tell apart any two groups of up to 12 elements.
 fn orders(subject: Group) -> List<Int> {
   List
@@ -13,52 +15,29 @@ fn orders(subject: Group) -> List<Int> {
     .sorted()
 }
 
-fn orders_of(title: Str) -> List<Int> {
-  named = all.first_where(named => named.title.contains(title)) else panic("no such group")
-  orders(named.group)
-}
-
 test "the collection has each group of its sizes once" {
   expect Set.of(all.map(named => orders(named.group))).size == all.size
   counts = List.filled_by(13, size => all.count(named => named.group.size == size))
   expect counts == [0, 0, 0, 0, 2, 0, 2, 0, 5, 2, 2, 0, 5]
 }
 
-test "the groups are the ones that their titles name" {
-  for n in [4, 6, 8, 9, 10, 12] { expect orders_of("cyclic group C{n}").last() == n }
-
-  expect orders_of("C2 x C2") == [1, 2, 2, 2]
-  expect orders_of("D3") == [1, 2, 2, 2, 3, 3]
-  expect orders_of("C4 x C2") == [1, 2, 2, 2, 4, 4, 4, 4]
-  expect orders_of("C2 x C2 x C2") == [1, 2, 2, 2, 2, 2, 2, 2]
-  expect orders_of("D4") == [1, 2, 2, 2, 2, 2, 4, 4]
-  expect orders_of("Q8") == [1, 2, 4, 4, 4, 4, 4, 4]
-  expect orders_of("C3 x C3") == [1, 3, 3, 3, 3, 3, 3, 3, 3]
-  expect orders_of("D5") == [1, 2, 2, 2, 2, 2, 5, 5, 5, 5]
-  expect orders_of("C6 x C2") == [1, 2, 2, 2, 3, 3, 6, 6, 6, 6, 6, 6]
-  expect orders_of("D6") == [1, 2, 2, 2, 2, 2, 2, 2, 3, 3, 6, 6]
-  expect orders_of("Dic3") == [1, 2, 3, 3, 4, 4, 4, 4, 4, 4, 6, 6]
-  expect orders_of("A4") == [1, 2, 2, 2, 3, 3, 3, 3, 3, 3, 3, 3]
+test "the groups are the ones that their names and titles say" {
+  expect all.map(named => (named.name, named.title, orders(named.group)))
+    == known_groups.all.map(known => (known.name, known.title, known.orders))
 }
 
-fn listed_names(size: GroupSize) -> Text {
-  candidates(size).map(listed => listed.name()).join(", ")
-}
-
-test listed_names {
-  4  => "C4, C2 x C2"
-  6  => "C6, D3"
-  8  => "C8, C4 x C2, C2 x C2 x C2, D4, Q8"
-  9  => "C9, C3 x C3"
-  10 => "C10, D5"
-  12 => "C12, C6 x C2, D6, Dic3, A4"
+test "each size lists its own groups, in order" {
+  size = each(1..=group.max_size)
+  expect candidates(size).map(listed => listed.name())
+    == known_groups.of_size(size).map(known => known.name)
 }
 
 expect all.all(named => named.title.contains(" {named.name}"))
 
 test "shuffling changes only the names" (seed: u64) {
   drawn = draw(seed)
-  expect orders(drawn.group) == orders_of(drawn.title)
+  known = known_groups.named(drawn.name)
+  expect drawn.title == known.title and orders(drawn.group) == known.orders
 }
 
 test "every group is drawn, with its identity under every name" {

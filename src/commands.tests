@@ -1,8 +1,8 @@
 import random
 import ./collection
 import ./group { Group }
+import ./known_groups
 import ./names { name }
-import ./plain_rules
 
 test "a question may be written in several ways" {
   expect parse(each("ask a f", "ask a*f", "  ASK\tA * F ", "ask a, f")) == :ask(0, 4)
@@ -77,7 +77,7 @@ test "every spelling of a group gives its listed name" {
   expect group_named(each("D3", "s3")) == "D3"
   expect group_named(each("V4", "c2xc2")) == "C2 x C2"
   expect group_named(each("c2xc2xc2", "V4 x C2", "C2 x V4")) == "C2 x C2 x C2"
-  for (listed, _, _) in plain_rules.listed { expect group_named(listed) == listed }
+  for known in known_groups.all { expect group_named(known.name) == known.name }
 }
 
 test "any other name for a group is refused" {

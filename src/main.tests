@@ -4,6 +4,7 @@ import random
 import tasks
 import server/scenarios { checkpoint, send_sigterm, wait, write_bytes }
 import ./group { Element, Group, Product }
+import ./known_groups { KnownGroup, promised_questions }
 import ./names { name }
 import ./plain_rules { Facts }
 import ./replies as wording
@@ -555,50 +556,18 @@ test "the exam ends with the whole table, and no claim is heard after it" with s
   })
 }
 
-// A seed for each group, and what its exam is out of.
-const full_marks_by_seed: List<(u64, Text, Int)> = [
-  (9, "C4", 10),
-  (2, "C2 x C2", 12),
-  (37, "C6", 13),
-  (28, "D3", 15),
-  (4, "C8", 15),
-  (5, "C4 x C2", 19),
-  (33, "C2 x C2 x C2", 27),
-  (23, "D4", 21),
-  (58, "Q8", 17),
-  (52, "C9", 15),
-  (43, "C3 x C3", 18),
-  (17, "C10", 17),
-  (1, "D5", 21),
-  (6, "C12", 21),
-  (8, "C6 x C2", 25),
-  (24, "D6", 31),
-  (16, "Dic3", 23),
-  (10, "A4", 25),
-]
-
 test "the total is out of the hidden group's full marks" with scenarios {
-  (seed, hidden, full_marks) = each(full_marks_by_seed)
-  expect collection.draw(seed).name == hidden
-  with_seed(seed, () => {
-    expect say("ann", "reveal").ends_with("\nbye: you earned 0 of {full_marks} credits")
+  hidden = each(known_groups.all)
+  expect collection.draw(hidden.seed).name == hidden.name
+  with_seed(hidden.seed, () => {
+    expect say("ann", "reveal").ends_with("\nbye: you earned 0 of {hidden.full_marks} credits")
   })
 }
 
-table promised_questions(size: Int) -> Int {
-  4    => 6
-  6    => 8
-  8    => 11
-  9    => 11
-  10   => 12
-  12   => 14
-  else => panic("no group has this size")
-}
-
 test "the number of questions depends only on the group's size" with scenarios {
-  (seed, _, _) = each(full_marks_by_seed)
-  promised = promised_questions(collection.draw(seed).group.size)
-  with_seed(seed, () => {
+  hidden = each(known_groups.all)
+  promised = promised_questions(hidden.size())
+  with_seed(hidden.seed, () => {
     expect receive("ann").contains("\nready: {promised} questions about ")
   })
 }
@@ -625,41 +594,13 @@ test "eleven questions earn full marks in C2 x C2 x C2" with scenarios {
   })
 }
 
-// For each group, as its seed above names the elements, questions from whose answers the whole
-// table follows. A search found them. The rules don't depend on the names, so one seed stands for
-// all.
-const best_questions: Map<Text, Text> = Map.of_pairs([
-  ("C4", "ad bc bd cb da dd"),
-  ("C2 x C2", "aa ab bc bd ca db"),
-  ("C6", "aa ac bc cd da dd fa"),
-  ("D3", "ad ag bg cb dc dg fc gb"),
-  ("C8", "bd bg df dj ff ga ha hc jg"),
-  ("C4 x C2", "ca cd cf db dc dd df hd hj jd"),
-  ("C2 x C2 x C2", "bj cf cg dc fc ga gf gg hd jg jj"),
-  ("D4", "ag aj bc dh fa gg ha hc hh"),
-  ("Q8", "af ah bd ca cf fa gf hb jc jf"),
-  ("C9", "bc cj dc fa ff gb gk hf ja kc"),
-  ("C3 x C3", "ac ad aj bf cg df fd fg hc jh kb"),
-  ("C10", "bf cg dh ga gc gh ha jg kh kk mc mh"),
-  ("D5", "aa af ck cm dk fd fm gm hb kc mf mj"),
-  ("C12", "ag ah bm cf cm dg dm jh md mh mk na nm pd"),
-  ("C6 x C2", "af ah bh dh dm fk fn hf jh kk mc mp nk pg"),
-  ("D6", "ab an bj cb dn dp hh kk ma mj na nc nd nk"),
-  ("Dic3", "bg cj dh gg gh gm kc km mg mk mm mn pg pn"),
-  ("A4", "aj cf dd dj dk gc gd jg kc mb nb ng nh pn"),
-])
-
 test "whichever group is hidden, some choice of questions earns full marks" with scenarios {
-  sizes = List.filled_by(group.max_size, i => i + 1)
-  hidden = each(sizes.flat_map(size => collection.candidates(size)).map(listed => listed.name()))
-  (seed, _, full_marks) =
-    full_marks_by_seed.first_where(entry => entry.1 == hidden) else panic("no such group")
-  questions = best_questions.get(hidden) else panic("no questions are known for this group")
-  with_seed(seed, () => {
-    ask_and_claim("ann", questions)
-    _ = claim_everything("ann", seed, answers: questions.words().count())
+  hidden = each(known_groups.all)
+  with_seed(hidden.seed, () => {
+    ask_and_claim("ann", hidden.best_questions)
+    _ = claim_everything("ann", hidden.seed, answers: hidden.best_questions.words().count())
     expect status_line(say("ann", "reveal"))
-      == "bye: you earned {full_marks} of {full_marks} credits"
+      == "bye: you earned {hidden.full_marks} of {hidden.full_marks} credits"
   })
 }
 
@@ -1168,14 +1109,10 @@ fn Revealed.makes_true(self, statement: Str) -> Bool {
     ["order", x, n] => n.to_int() == @order(x)
     ["abelian"] => elements.all(x => elements.all(y => @times(x, y) == @times(y, x)))
     ["nonabelian"] => not @makes_true("abelian")
-    ["group", ..] => elements.map(x => @order(x)).sorted() == orders_named_in(statement)
+    ["group", ..] =>
+      elements.map(x => @order(x)).sorted() == known_groups.named(words[1..].join(" ")).orders
     else => words[1..].all(x => words[1..].all(y => words.has(@times(x, y))))
   }
-}
-
-fn orders_named_in(statement: Str) -> List<Int> {
-  entry = plain_rules.listed.first_where(entry => statement == "group {entry.0}")
-  (entry else panic("no such group")).2
 }
 
 // The products that a reply shows, each written as in "a*b = c".
@@ -1255,10 +1192,7 @@ test "a whole exam stands up to the table that's revealed" (seed: u64) with scen
 
     // Then she guesses, and cites nothing.
     var guesses: List<Text> = ["abelian", "nonabelian"]
-    for (listed, _, orders) in plain_rules.listed {
-      if orders.size == elements.size { guesses.push("group {listed}") }
-    }
-
+    guesses += known_groups.of_size(elements.size).map(listed => "group {listed.name}")
     for x in elements {
       guesses.push("identity {x}")
       guesses.push("order {x} {rng.between(1, 13)}")
@@ -1281,11 +1215,11 @@ test "a whole exam stands up to the table that's revealed" (seed: u64) with scen
 }
 
 // The lines that a false name has to get.
-fn Revealed.refutation(self, named: Str, orders: [Int]) -> List<Text> {
+fn Revealed.refutation(self, named: KnownGroup) -> List<Text> {
   elements = @rows[0][1..]
   e = elements.first_where(x => @order(x) == 1) else panic("no identity")
   for n in 1..=elements.size {
-    allowed = orders.count(order => order == n)
+    allowed = named.orders.count(order => order == n)
     found = elements.filter(x => @order(x) == n)
     if found.size <= allowed { continue }
 
@@ -1300,31 +1234,23 @@ fn Revealed.refutation(self, named: Str, orders: [Int]) -> List<Text> {
       lines.push("  {steps.join(", ")}, so {x} has order {n}.")
     }
 
-    lines.push("  {named} has {allowed} element{if allowed == 1 { "" } else { "s" }} of order {n}.")
-    lines.push("false: it isn't true that the group is {named}")
+    noun = if allowed == 1 { "element" } else { "elements" }
+    lines.push("  {named.name} has {allowed} {noun} of order {n}.")
+    lines.push("false: it isn't true that the group is {named.name}")
     return lines
   }
 
   panic("the name is right")
 }
 
-fn first_seed_that_hides(wanted: Str) -> u64 {
-  for seed in 0..1000 {
-    if collection.draw(u64(seed)).name == wanted { return u64(seed) }
-  }
-
-  panic("no such seed")
-}
-
 test "each group refutes each other name by its smallest surplus order" with scenarios {
-  (hidden, _, hidden_orders) = plain_rules.listed[each(0..plain_rules.listed.size)]
-  others =
-    plain_rules.listed.filter(other => other.0 != hidden and other.2.size == hidden_orders.size)
-  with_seed(first_seed_that_hides(hidden), () => {
+  hidden = each(known_groups.all)
+  others = known_groups.of_size(hidden.size()).filter(other => other.name != hidden.name)
+  with_seed(hidden.seed, () => {
     ask_and_claim("ann", "")
-    verdicts = others.map(other => say("ann", "group {other.0}"))
+    verdicts = others.map(other => say("ann", "group {other.name}"))
     revealed = Revealed.parse(say("ann", "reveal"))
-    expect verdicts == others.map(other => revealed.refutation(other.0, other.2).join("\n"))
+    expect verdicts == others.map(other => revealed.refutation(other).join("\n"))
   })
 }
 
@@ -1342,8 +1268,7 @@ fn ModelExam.questions_left(self) -> Int {
 }
 
 fn ModelExam.new(drawn: collection.NamedGroup) -> ModelExam {
-  entry = full_marks_by_seed.first_where(entry => entry.1 == drawn.name)
-  ModelExam { hidden: drawn.group, full_marks: (entry else panic("no such group")).2 }
+  ModelExam { hidden: drawn.group, full_marks: known_groups.named(drawn.name).full_marks }
 }
 
 fn ModelExam.mark(self) -> Text { "{@credited.size} of {@full_marks} credits" }

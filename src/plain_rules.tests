@@ -1,6 +1,7 @@
 // The rules of rules.txt, applied as they're worded. It shares no logic with the checker, and
 // other tests compare the two.
 import ./group { Product }
+import ./known_groups
 import ./statement { Statement }
 
 // The products that are known, by their factors.
@@ -93,28 +94,6 @@ pub fn Facts.first_pair_not_shown(self) -> (Int, Int)? {
   pairs.first_where(pair => not shown.has(pair))
 }
 
-// Each listed group, whether it's abelian, and the orders of its elements, as textbooks give them.
-pub const listed: List<(Text, Bool, List<Int>)> = [
-  ("C4", true, [1, 2, 4, 4]),
-  ("C2 x C2", true, [1, 2, 2, 2]),
-  ("C6", true, [1, 2, 3, 3, 6, 6]),
-  ("D3", false, [1, 2, 2, 2, 3, 3]),
-  ("C8", true, [1, 2, 4, 4, 8, 8, 8, 8]),
-  ("C4 x C2", true, [1, 2, 2, 2, 4, 4, 4, 4]),
-  ("C2 x C2 x C2", true, [1, 2, 2, 2, 2, 2, 2, 2]),
-  ("D4", false, [1, 2, 2, 2, 2, 2, 4, 4]),
-  ("Q8", false, [1, 2, 4, 4, 4, 4, 4, 4]),
-  ("C9", true, [1, 3, 3, 9, 9, 9, 9, 9, 9]),
-  ("C3 x C3", true, [1, 3, 3, 3, 3, 3, 3, 3, 3]),
-  ("C10", true, [1, 2, 5, 5, 5, 5, 10, 10, 10, 10]),
-  ("D5", false, [1, 2, 2, 2, 2, 2, 5, 5, 5, 5]),
-  ("C12", true, [1, 2, 3, 3, 4, 4, 6, 6, 12, 12, 12, 12]),
-  ("C6 x C2", true, [1, 2, 2, 2, 3, 3, 6, 6, 6, 6, 6, 6]),
-  ("D6", false, [1, 2, 2, 2, 2, 2, 2, 2, 3, 3, 6, 6]),
-  ("Dic3", false, [1, 2, 3, 3, 4, 4, 4, 4, 4, 4, 6, 6]),
-  ("A4", false, [1, 2, 2, 2, 3, 3, 3, 3, 3, 3, 3, 3]),
-]
-
 // The names of the listed groups that rule 9 doesn't rule out.
 pub fn Facts.groups_left(self) -> List<Text> {
   var proved = Map<Int, Int>()
@@ -125,10 +104,11 @@ pub fn Facts.groups_left(self) -> List<Text> {
   }
 
   var left = List<Text>()
-  for (name, is_abelian, orders) in listed {
-    if orders.size != @size { continue }
-    if proved.any((n, count) => count > orders.count(order => order == n)) { continue }
-    if not @proves(if is_abelian { :nonabelian } else { :abelian }) { left.push(name) }
+  for listed in known_groups.of_size(@size) {
+    if proved.any((n, count) => count > listed.orders.count(order => order == n)) { continue }
+    if not @proves(if listed.is_abelian { :nonabelian } else { :abelian }) {
+      left.push(listed.name)
+    }
   }
 
   left
