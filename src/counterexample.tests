@@ -1,14 +1,10 @@
 import ./collection
 import ./plain_rules { Facts }
-
-// Addition modulo 6, so 0 is the identity.
-fn sixes() -> Group { Group.of(6, (x, y) => (x + y) % 6) else panic("not a group") }
+import ./samples { sixes, subgroup }
 
 fn equation(left: Element, right: Element, value: Element) -> Product {
   Product { left, right, value }
 }
-
-fn subgroup(members: [Element]) -> Statement { :subgroup(Set.of(members)) }
 
 test "a true statement has no counterexample" {
   expect find(sixes(), :identity(0)) is none

@@ -1,9 +1,10 @@
 import random
 import ./collection
 import ./plain_rules { Facts }
+import ./samples { products }
 
 fn knowing(size: GroupSize, equations: [(Element, Element, Element)]) -> Knowledge {
-  deduce(size, equations.map(((left, right, value)) => Product { left, right, value }))
+  deduce(size, products(equations))
 }
 
 fn Knowledge.entries(self) -> Set<(Int, Int, Int)> {

@@ -1,10 +1,16 @@
 import server/scenarios
 
-// Returns the two ends of a connection, with more sent than the student's end can hold.
-fn backed_up() -> (net.Conn, net.Conn) {
+// Returns the student's end of a new connection, and the server's.
+pub fn connected_pair() -> (net.Conn, net.Conn) {
   :ok(door) = Net.listen("127.0.0.1", 8090) else panic("couldn't listen")
   student = net.connect("127.0.0.1", 8090)
   :ok(socket) = Net.accept(door) else panic("nobody came")
+  (student, socket)
+}
+
+// The same, with more sent than the student's end can hold.
+fn backed_up() -> (net.Conn, net.Conn) {
+  (student, socket) = connected_pair()
   socket.add("x".repeat(60_000))
   (student, socket)
 }

@@ -1,13 +1,11 @@
 import random
 import ./collection
 import ./plain_rules { Facts }
+import ./samples { every_subgroup_claim, products, random_products, subgroup }
 
 fn gap(claimed: Statement, equations: [(Element, Element, Element)]) -> Gap? {
-  cited = equations.map(((left, right, value)) => Product { left, right, value })
-  find_gap(deduction.deduce(8, cited), claimed)
+  find_gap(deduction.deduce(8, products(equations)), claimed)
 }
-
-fn subgroup(members: [Element]) -> Statement { :subgroup(Set.of(members)) }
 
 test "an identity needs a product that it leaves unchanged" {
   expect gap(:identity(0), [(3, 0, 3)]) is none
@@ -47,7 +45,7 @@ test "two flips make a subgroup of four only once they're shown to commute" {
 
 // Cites random products, and gives the checker's knowledge of them and the model's.
 fn after_random_citations(world: Group, count: Int, edit rng: random.Rng) -> (Knowledge, Facts) {
-  cited = List.filled_by(count, _ => world.product(rng.below(world.size), rng.below(world.size)))
+  cited = random_products(world, count, edit rng)
   (deduction.deduce(world.size, cited), Facts(world.size, cited))
 }
 
@@ -75,9 +73,7 @@ test "exactly the subgroups that rule 6 allows are accepted" (seed: u64) {
   world = collection.draw(seed).group
   var rng = random.stream(seed, 1)
   (known, facts) = after_random_citations(world, rng.below(15), edit rng)
-  elements = List.filled_by(world.size, x => Element(x))
-  for subset in 1..(1 << world.size) {
-    claimed = subgroup(elements.filter(x => ((subset >> x) & 1) == 1))
+  for claimed in every_subgroup_claim(world.size) {
     expect (find_gap(known, claimed) is none) == facts.proves(claimed)
   }
 }

@@ -1,6 +1,8 @@
+import ./samples { sixes, subgroup }
+
 // An exam on addition modulo 6, with the answers [1] 0+0 = 0 and [2] 3+3 = 0.
 fn after_two_questions() -> Exam {
-  var sitting = Exam(Group.of(6, (x, y) => (x + y) % 6) else panic("not a group"))
+  var sitting = Exam(sixes())
   _ = sitting.ask(0, 0)
   _ = sitting.ask(3, 3)
   sitting
@@ -11,8 +13,6 @@ fn in_claim_mode() -> Exam {
   sitting.enter_claim_mode()
   sitting
 }
-
-fn subgroup(members: [Element]) -> Statement { :subgroup(Set.of(members)) }
 
 test "questions come before claims" {
   var sitting = after_two_questions()

@@ -1,11 +1,8 @@
 import random
 import ./collection
-import ./group { Element }
+import ./known_groups { promised_questions }
 import ./plain_rules { Facts }
-
-fn sixes() -> Group { Group.of(6, (x, y) => (x + y) % 6) else panic("not a group") }
-
-fn subgroup(members: [Element]) -> Statement { :subgroup(Set.of(members)) }
+import ./samples { every_subgroup_claim, random_products, sixes, subgroup }
 
 test "nothing is missed without answers" {
   expect Report { revealed: sixes(), answers: [], credited: [] }.missed().is_empty()
@@ -26,13 +23,10 @@ test "the missed subgroups are those that trying every subset finds" (seed: u64)
   revealed = collection.draw(seed).group
   size = revealed.size
   var rng = random.stream(seed, 1)
-  answers = List.filled_by(size + 2, _ => revealed.product(rng.below(size), rng.below(size)))
-
-  var subsets: List<List<Element>> = [[]]
-  for element in 0..size { subsets += subsets.map(members => members + [element]) }
+  answers = random_products(revealed, promised_questions(size), edit rng)
 
   known = deduction.deduce(size, answers)
-  claims = subsets[1..].map(members => subgroup(members))
+  claims = every_subgroup_claim(size)
   missed = Report { revealed, answers, credited: [] }.missed()
   expect missed.filter(claimed => claimed is :subgroup(_))
     == claims.filter(claimed => evidence.find_gap(known, claimed) is none)
@@ -42,7 +36,7 @@ test "abelian, nonabelian and the name are missed just if the plain rules prove 
   revealed = collection.draw(seed).group
   size = revealed.size
   var rng = random.stream(seed, 1)
-  answers = List.filled_by(size + 2, _ => revealed.product(rng.below(size), rng.below(size)))
+  answers = random_products(revealed, promised_questions(size), edit rng)
 
   var claims: List<Statement> = [:abelian, :nonabelian]
   claims += collection.candidates(size).map(named => Statement.group(named))

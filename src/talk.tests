@@ -1,9 +1,8 @@
 import server/scenarios
+import ./delivery { connected_pair }
 
 test "a canceled connection still sends its last reply, but doesn't wait long" with scenarios {
-  :ok(door) = Net.listen("127.0.0.1", 8090) else panic("couldn't listen")
-  student = net.connect("127.0.0.1", 8090)
-  :ok(socket) = Net.accept(door) else panic("nobody came")
+  (student, socket) = connected_pair()
   var connection = listener.wrap_outgoing(socket.id(), 60s)
 
   tasks.limit_waits(0s, () => send_last(edit connection, "bye"))
