@@ -8,26 +8,28 @@ import ./known_groups { KnownGroup, promised_questions }
 import ./names { name }
 import ./plain_rules { Facts }
 import ./replies as wording
+import ./scenes/students {
+  ask_all, ask_and_claim, connect, dribble, last_line, pipe_in, read_to_the_end, receive, say,
+  typed, untidy_exam,
+}
 import ./statement { Statement }
 import ./truths
 
-// This seed hides D3, in which f is the identity, a and d are turns, and b, c and g are flips.
-//
-//     * | a b c d f g
-//     a | d g b f a c
-//     b | c f a g b d
-//     c | g d f b c a
-//     d | f c g a d b
-//     f | a b c d f g
-//     g | b a d c g f
-fn with_server(scenario: fn()) { with_seed(28, scenario) }
+const address = "127.0.0.1:8090"
 
-fn with_seed(seed: u64, scenario: fn()) {
-  scenarios.run(main, settings: ["--listen", "127.0.0.1:8090", "--seed", "{seed}"], scenario)
+fn with_unseeded_server(scene: fn()) { scenarios.run(main, settings: ["--listen", address], scene) }
+
+pub fn with_seed(seed: u64, scene: fn()) {
+  scenarios.run(main, settings: ["--listen", address, "--seed", "{seed}"], scene)
 }
 
-// How that table is shown at the end.
-const d3_table = """
+pub fn with_group(hidden: Str, scene: fn()) { with_seed(known_groups.named(hidden).seed, scene) }
+
+// Most scenes use the D3 that this seed hides.
+pub const d3_seed: u64 = known_groups.named("D3").seed
+
+// How that D3 is shown at the end. f is the identity, a and d are turns, and b, c and g are flips.
+pub const d3_table = """
     It was the dihedral group D3, the symmetries of a regular 3-gon.
     Row x, column y holds x*y.
     * | a b c d f g
@@ -40,21 +42,19 @@ const d3_table = """
     g | b a d c g f
   """
 
-fn with_unseeded_server(scenario: fn()) {
-  scenarios.run(main, settings: ["--listen", "127.0.0.1:8090"], scenario)
-}
+pub fn with_d3(scene: fn()) { with_seed(d3_seed, scene) }
 
-// Returns what arrives on the student's connection, which is opened if it has to be.
-fn receive(student: Str) -> Text { write_bytes(student, "", 1s).bytes().utf8_lossy() }
-
-// Sends a line, and returns the reply without its last newline.
-fn say(student: Str, line: Str) -> Text {
-  reply = write_bytes(student, "{line}\n", 1s).bytes().utf8_lossy()
-  reply.strip_suffix("\n") else panic("the reply didn't end its line")
+// Like with_d3, for a scene that sends its own signals.
+pub fn with_d3_process(scene: fn(scenarios.HostProcess)) {
+  scenarios.run(main, autostart: false, () => {
+    server = scenarios.start_command("--listen {address} --seed {d3_seed}")
+    wait(1s)
+    scene(server)
+  })
 }
 
 test "a student gets the promised questions and no more" with scenarios {
-  with_server(() => {
+  with_d3(() => {
     expect receive("ann").ends_with("\nready: 8 questions about a b c d f g\n")
     expect say("ann", "ask b b") == "answer: [1] b*b = f (7 questions left)"
     _ = say("ann", "ask a a\nask a b\nask a c\nask a d\nask a f")
@@ -92,9 +92,9 @@ test "without a seed, a revealed table doesn't come round again" with scenarios 
 }
 
 // Everything that a student is sent before the table, in an exam with this seed, a reply at a time.
-fn transcript(seed: Int, lines: [Text]) -> List<Text> {
+fn transcript(seed: u64, lines: [Text]) -> List<Text> {
   var replies = List<Text>()
-  scenarios.run(main, settings: ["--listen", "127.0.0.1:8090", "--seed", "{seed}"], () => {
+  with_seed(seed, () => {
     replies.push(receive("ann"))
     for line in lines { replies.push(say("ann", line)) }
 
@@ -108,12 +108,12 @@ fn transcript(seed: Int, lines: [Text]) -> List<Text> {
   replies
 }
 
-// Finds a seed that hides C6 with f*a = a and b*b = f, which are also true of seed 28's D3.
-fn cyclic_twin_seed() -> Int {
+// Finds a seed that hides C6 with f*a = a and b*b = f, which are also true of the usual D3.
+fn cyclic_twin_seed() -> u64 {
   for seed in 0..10_000 {
     collection.NamedGroup { title, group: twin, .. } = collection.draw(u64(seed))
     if title == "the cyclic group C6" and twin.times(4, 0) == 0 and twin.times(1, 1) == 4 {
-      return seed
+      return u64(seed)
     }
   }
 
@@ -130,16 +130,16 @@ test "a student can't tell apart two groups that give the same answers" with sce
   early_names: List<Text> = ["group D3", "group C6", "group Q8", "abelian", "nonabelian"]
   ungraded_names: List<Text> = ["group Q8", "group D3 by 3", "group C6 by 3", "abelian by 3"]
   lines = questions + slips + too_early + early_names + ungraded + ungraded_names
-  expect transcript(28, lines) == transcript(cyclic_twin_seed(), lines)
+  expect transcript(d3_seed, lines) == transcript(cyclic_twin_seed(), lines)
 }
 
 test "status doesn't tell two groups apart before claim mode" with scenarios {
   lines: List<Text> = ["status", "ask f a", "ask b b", "identity f by 1", "status"]
-  expect transcript(28, lines) == transcript(cyclic_twin_seed(), lines)
+  expect transcript(d3_seed, lines) == transcript(cyclic_twin_seed(), lines)
 }
 
 test "repeats and slips cost no question" with scenarios {
-  with_server(() => {
+  with_d3(() => {
     _ = receive("ann")
     first = say("ann", "ask b b")
     expect say("ann", "ask a p") == "error: this group has no element p"
@@ -156,7 +156,7 @@ test "repeats and slips cost no question" with scenarios {
 
 test "a line may have 1,024 bytes, whether it's the first or not" with scenarios {
   line_end = each("", "\r")
-  with_server(() => {
+  with_d3(() => {
     longest = "ask b b".pad_end(1024) + line_end
     refusal = "error: a line may have at most 1024 bytes"
     _ = receive("ann")
@@ -171,7 +171,7 @@ test "a line may have 1,024 bytes, whether it's the first or not" with scenarios
 }
 
 test "a student defends claims with earlier answers" with scenarios {
-  with_server(() => {
+  with_d3(() => {
     _ = say("ann", "ask a a\nask d a\nask f a")
     expect say("ann", "identity f by 3")
       == "error: first type claim by itself, which ends your questions"
@@ -186,7 +186,7 @@ test "a student defends claims with earlier answers" with scenarios {
 }
 
 test "a lucky guess is told what its proof lacks" with scenarios {
-  with_server(() => {
+  with_d3(() => {
     _ = say("ann", "ask f a\nclaim")
     expect say("ann", "identity f")
       == "unproved: f is the identity, but your citations don't show which element is the identity (rule 1)"
@@ -198,7 +198,7 @@ test "a lucky guess is told what its proof lacks" with scenarios {
 }
 
 test "a false claim gets a counterexample" with scenarios {
-  with_server(() => {
+  with_d3(() => {
     _ = say("ann", "claim")
     expect say("ann", "identity a") == """
         a*a = d, so a isn't the identity.
@@ -222,7 +222,7 @@ test "a false claim gets a counterexample" with scenarios {
 }
 
 test "a product among a subgroup's members isn't graded as its factors" with scenarios {
-  with_server(() => {
+  with_d3(() => {
     _ = say("ann", "ask a a\nask d a\nask f a\nask b b\nclaim")
     refusal = "error: name each element by one of the letters in the greeting"
 
@@ -234,7 +234,7 @@ test "a product among a subgroup's members isn't graded as its factors" with sce
 }
 
 test "stray brackets among citations are refused, in either mode" with scenarios {
-  with_server(() => {
+  with_d3(() => {
     refusal = "error: cite each answer by its number"
     ask_all("ann", "bb fa")
     expect say("ann", "identity f by ]2[") == refusal
@@ -249,7 +249,7 @@ test "stray brackets among citations are refused, in either mode" with scenarios
 }
 
 test "citations may be put in any brackets that match" with scenarios {
-  with_server(() => {
+  with_d3(() => {
     ask_and_claim("ann", "bb fa")
     expect say("ann", "order b 2 by [1] [2]") == "proved: b has order 2 (1 credit)"
     for citations in ["[1][2]", "[1, 2]", `{1 2}`, `{[1], [2]}`] {
@@ -259,7 +259,7 @@ test "citations may be put in any brackets that match" with scenarios {
 }
 
 test "the groups of this size are listed for free, in either mode" with scenarios {
-  with_seed(each(28, 37), () => {
+  with_group(each("D3", "C6"), () => {
     listing = """
         C6: abelian, orders 1 2 3 3 6 6
         D3: nonabelian, orders 1 2 2 2 3 3
@@ -274,7 +274,7 @@ test "the groups of this size are listed for free, in either mode" with scenario
 }
 
 test "the largest size has five groups" with scenarios {
-  with_seed(6, () => {
+  with_group("C12", () => {
     _ = receive("ann")
     expect say("ann", "groups") == """
         C12: abelian, orders 1 2 3 3 4 4 6 6 12 12 12 12
@@ -287,18 +287,8 @@ test "the largest size has five groups" with scenarios {
   })
 }
 
-// Asks for products that are written as in "ab ba".
-fn ask_all(student: Str, products: Str) {
-  for pair in products.words() { _ = say(student, "ask {pair[..1]} {pair[1..]}") }
-}
-
-fn ask_and_claim(student: Str, products: Str) {
-  ask_all(student, products)
-  expect say(student, "claim").ends_with("ok: in claim mode, make your claims, or type help")
-}
-
 test "abelian is proved once every pair is shown to commute" with scenarios {
-  with_seed(5, () => {
+  with_group("C4 x C2", () => {
     ask_and_claim("ann", "dd jd hd db bd jb hb aa bb")
     expect say("ann", "abelian by 1 2 3 4 5 6")
       == "unproved: the group is abelian, but your citations don't show that a and f commute (rule 7)"
@@ -307,7 +297,7 @@ test "abelian is proved once every pair is shown to commute" with scenarios {
 }
 
 test "abelian needs evidence, even if every group of this size is abelian" with scenarios {
-  with_seed(9, () => {
+  with_group("C4", () => {
     ask_and_claim("ann", "bb ab db")
     expect say("ann", "abelian")
       == "unproved: the group is abelian, but your citations don't show that a and b commute (rule 7)"
@@ -317,7 +307,7 @@ test "abelian needs evidence, even if every group of this size is abelian" with 
 }
 
 test "a false abelian is shown the first pair that doesn't commute" with scenarios {
-  with_server(() => {
+  with_d3(() => {
     ask_and_claim("ann", "ab ba")
     expect say("ann", "abelian by 1 2") == """
         a*b = g, but b*a = c.
@@ -327,7 +317,7 @@ test "a false abelian is shown the first pair that doesn't commute" with scenari
 }
 
 test "nonabelian is proved by a pair that's multiplied both ways" with scenarios {
-  with_server(() => {
+  with_d3(() => {
     ask_and_claim("ann", "ab ba")
     expect say("ann", "nonabelian by 1")
       == "unproved: the group is nonabelian, but your citations don't show a pair that fails to commute (rule 8)"
@@ -337,7 +327,7 @@ test "nonabelian is proved by a pair that's multiplied both ways" with scenarios
 }
 
 test "a false nonabelian is told why the products that it's shown are enough" with scenarios {
-  with_seed(9, () => {
+  with_group("C4", () => {
     ask_and_claim("ann", "")
     expect say("ann", "nonabelian") == """
         b*b = a, a*a = c, a*b = d, so every element is a product of b's.
@@ -357,17 +347,17 @@ fn facts_in(reply: Str, size: Int) -> Facts {
 fn element(letter: Str) -> Element { names.element_named(letter) else panic("no such element") }
 
 test "a group that needs three generators is shown to be abelian in 16 products" with scenarios {
-  with_seed(33, () => {
+  with_group("C2 x C2 x C2", () => {
     ask_and_claim("ann", "")
     reply = say("ann", "nonabelian")
-    expect status_line(reply) == "false: it isn't true that the group is nonabelian"
+    expect last_line(reply) == "false: it isn't true that the group is nonabelian"
     expect products_in(reply).size <= 16 and facts_in(reply, 8).proves(:abelian)
     expect Revealed.parse(say("ann", "reveal")).bears_out(reply)
   })
 }
 
 test "a name is graded only in claim mode, and only if it's listed at this size" with scenarios {
-  with_seed(each(28, 37), () => {
+  with_group(each("D3", "C6"), () => {
     _ = receive("ann")
     for line in ["group D3", "abelian", "nonabelian"] {
       expect say("ann", line) == "error: first type claim by itself, which ends your questions"
@@ -381,7 +371,7 @@ test "a name is graded only in claim mode, and only if it's listed at this size"
 }
 
 test "a group earns one credit, however it's spelled" with scenarios {
-  with_server(() => {
+  with_d3(() => {
     ask_and_claim("ann", "ab ba")
     expect say("ann", "group s3 by 1 2") == "proved: the group is D3 (1 credit)"
     expect say("ann", "claim group D3 by [1] [2]") == "proved: the group is D3 (already credited)"
@@ -389,7 +379,7 @@ test "a group earns one credit, however it's spelled" with scenarios {
 }
 
 test "orders can name a group without showing that it's nonabelian" with scenarios {
-  with_server(() => {
+  with_d3(() => {
     ask_and_claim("ann", "bb fa cc")
     expect say("ann", "group D3 by 1 2")
       == "unproved: the group is D3, but your citations don't show that it isn't C6 (rule 9)"
@@ -407,7 +397,7 @@ test "orders can name a group without showing that it's nonabelian" with scenari
 }
 
 test "a name needs every other group to be ruled out" with scenarios {
-  with_seed(5, () => {
+  with_group("C4 x C2", () => {
     ask_and_claim("ann", "dd jd hd db bd jb hb aa bb")
     expect say("ann", "group c2xc4 by 1 2 3 4 5 6 7 8")
       == "unproved: the group is C4 x C2, but your citations don't show that it isn't C8 (rule 9)"
@@ -417,7 +407,7 @@ test "a name needs every other group to be ruled out" with scenarios {
 }
 
 test "a false name may be shown an order that the named group lacks" with scenarios {
-  with_seed(9, () => {
+  with_group("C4", () => {
     ask_and_claim("ann", "bb ab db")
     expect say("ann", "group C4 by 1 2 3")
       == "unproved: the group is C4, but your citations don't show that it isn't C2 x C2 (rule 9)"
@@ -431,7 +421,7 @@ test "a false name may be shown an order that the named group lacks" with scenar
 }
 
 test "help lists the commands that are about the whole group" with scenarios {
-  with_server(() => {
+  with_d3(() => {
     reply = say("ann", "help")
     for form in ["groups ", "group NAME by ", "abelian by ", "nonabelian by "] {
       expect reply.contains("\n  {form}")
@@ -440,14 +430,14 @@ test "help lists the commands that are about the whole group" with scenarios {
 }
 
 test "help explains status and full marks" with scenarios {
-  with_server(() => {
+  with_d3(() => {
     reply = say("ann", "help")
     expect reply.contains("\n  status ") and reply.contains(" full marks")
   })
 }
 
 test "status lists each answer once, and only the claims that earned a credit" with scenarios {
-  with_server(() => {
+  with_d3(() => {
     ask_and_claim("ann", "bb fa bb")
     _ = say("ann", "order b 2 by 1 2\nidentity f by 2\nidentity f by 1 2")
     _ = say("ann", "order a 3 by 1 2\nabelian")
@@ -474,7 +464,7 @@ test "status lists each answer once, and only the claims that earned a credit" w
 }
 
 test "status has no lines for answers or claims if there are none" with scenarios {
-  with_seed(37, () => {
+  with_group("C6", () => {
     empty = "  You have 0 of 13 credits.\nok: 0 questions left"
     ask_and_claim("ann", "")
     expect say("ann", "status") == empty
@@ -484,7 +474,7 @@ test "status has no lines for answers or claims if there are none" with scenario
 }
 
 test "status costs no question, and leaves out full marks while any are left" with scenarios {
-  with_seed(9, () => {
+  with_group("C4", () => {
     _ = receive("ann")
     expect say("ann", "status") == "  You have 0 credits.\nok: 6 questions left"
     _ = say("ann", "ask b b")
@@ -497,7 +487,7 @@ test "status costs no question, and leaves out full marks while any are left" wi
 }
 
 test "a student who proves every true claim has full marks, and the exam goes on" with scenarios {
-  with_seed(9, () => {
+  with_group("C4", () => {
     so_far = """
         [1] b*b = a
         [2] a*b = d
@@ -533,7 +523,7 @@ test "a student who proves every true claim has full marks, and the exam goes on
 }
 
 test "the checking rules are published" with scenarios {
-  with_server(() => {
+  with_d3(() => {
     reply = say("ann", "rules")
     for number in 1..=9 { expect reply.contains("\n  {number}. ") }
 
@@ -543,7 +533,7 @@ test "the checking rules are published" with scenarios {
 
 test "the exam ends with the whole table, and no claim is heard after it" with scenarios {
   ending = each("reveal", "quit")
-  with_server(() => {
+  with_d3(() => {
     _ = say("ann", "ask f a\nask b b\nclaim\norder b 2 by 1 2\nidentity f")
     reply = write_bytes("ann", "{ending}\nidentity f by 1\n", 1s)
     expect reply.is_closed()
@@ -572,22 +562,22 @@ test "the number of questions depends only on the group's size" with scenarios {
   })
 }
 
-// Makes every true claim about this seed's group, citing all the answers, and returns the verdicts.
-fn claim_everything(student: Str, seed: u64, answers: Int) -> List<Text> {
+// Makes every true claim about the hidden group, citing all the answers, and returns the verdicts.
+fn claim_everything(student: Str, hidden: KnownGroup, answers: Int) -> List<Text> {
   citations = List.filled_by(answers, i => "{i + 1}").join(" ")
-  claims = truths.about(collection.draw(seed).group)
+  claims = truths.about(collection.draw(hidden.seed).group)
   claims.map(claimed => say(student, "{typed(claimed)} by {citations}"))
 }
 
 test "eleven questions earn full marks in C2 x C2 x C2" with scenarios {
-  with_seed(33, () => {
+  with_group("C2 x C2 x C2", () => {
     expect receive("ann").ends_with("\nready: 11 questions about a b c d f g h j\n")
     ask_all("ann", "aa hh bb ab jj cc ac gg bc")
     expect say("ann", "ask d d") == "answer: [10] d*d = h (1 question left)"
     expect say("ann", "ask j c") == "answer: [11] j*c = f (0 questions left, so claim mode begins)"
     expect say("ann", "ask a d") == "error: the questions are over"
 
-    verdicts = claim_everything("ann", 33, answers: 11)
+    verdicts = claim_everything("ann", known_groups.named("C2 x C2 x C2"), answers: 11)
     expect verdicts.count(verdict => verdict.ends_with(" (1 credit)")) == 27
     expect verdicts.has(`proved: {a, b, c, d, f, g, h, j} is a subgroup (1 credit)`)
     expect say("ann", "reveal").ends_with("\nbye: you earned 27 of 27 credits")
@@ -598,14 +588,14 @@ test "whichever group is hidden, some choice of questions earns full marks" with
   hidden = each(known_groups.all)
   with_seed(hidden.seed, () => {
     ask_and_claim("ann", hidden.best_questions)
-    _ = claim_everything("ann", hidden.seed, answers: hidden.best_questions.words().count())
-    expect status_line(say("ann", "reveal"))
+    _ = claim_everything("ann", hidden, answers: hidden.best_questions.words().count())
+    expect last_line(say("ann", "reveal"))
       == "bye: you earned {hidden.full_marks} of {hidden.full_marks} credits"
   })
 }
 
 test "the example of a missed claim is the name, or else whether it's abelian" with scenarios {
-  with_server(() => {
+  with_d3(() => {
     ask_and_claim("ann", "ab ba")
     _ = say("ann", "group s3 by 1 2")
     expect say("ann", "reveal") == """
@@ -632,7 +622,7 @@ test "a subgroup is the example only once the name and abelian have been proved"
     ("group C4 by 1 2 3 4", "the group is abelian"),
     ("abelian by 1 2 3\ngroup C4 by 1 2 3 4", `{a, b, c, d} is a subgroup`),
   )
-  with_seed(9, () => {
+  with_group("C4", () => {
     ask_and_claim("ann", "bb ab db cb")
     _ = say("ann", claims)
     expect say("ann", "reveal").contains(", such as: {example}.\n")
@@ -640,7 +630,7 @@ test "a subgroup is the example only once the name and abelian have been proved"
 }
 
 test "students who sit at once can cite only their own answers" with scenarios {
-  with_server(() => {
+  with_d3(() => {
     questions = ["ask f a", "ask a a", "help"]
     verdicts = simulate(only: [], () => tasks.map_index(3, i => {
       _ = say("student-{i}", "{questions[i]}\nclaim")
@@ -652,7 +642,7 @@ test "students who sit at once can cite only their own answers" with scenarios {
 }
 
 test "students who sit at once see only their own status" with scenarios {
-  with_server(() => {
+  with_d3(() => {
     questions = ["ask f a", "ask a a", "help"]
     shown = simulate(only: [], () => tasks.map_index(3, i => {
       _ = say("student-{i}", "{questions[i]}\nclaim\nidentity f by 1")
@@ -668,7 +658,7 @@ test "students who sit at once see only their own status" with scenarios {
 }
 
 test "a student may think for half an hour, and is then shown the table" with scenarios {
-  with_server(() => {
+  with_d3(() => {
     _ = receive("ann")
     wait(29m)
     expect say("ann", "ask b b").starts_with("answer: [1]")
@@ -678,14 +668,18 @@ test "a student may think for half an hour, and is then shown the table" with sc
   })
 }
 
+// Stops the server, which has to exit cleanly, and returns how long that took.
+fn timed_shutdown() -> Duration {
+  since = checkpoint()
+  send_sigterm()
+  expect since.exit_codes() == [0]
+  Duration.from_ms(checkpoint().at - since.at)
+}
+
 test "a shutdown shows a student the table and the total, without waiting for them" with scenarios {
-  with_server(() => {
+  with_d3(() => {
     _ = say("ann", "ask b b\nask f a\nclaim\nidentity f by 2\norder b 2 by 1 2")
-    since = checkpoint()
-    send_sigterm()
-    expect since.exit_codes() == [0]
-    elapsed_ms = checkpoint().at - since.at
-    expect elapsed_ms < 1000
+    expect timed_shutdown() < 1s
     expect receive("ann") == """
         The server is shutting down.
       {d3_table}
@@ -698,17 +692,8 @@ test "a shutdown shows a student the table and the total, without waiting for th
   })
 }
 
-// Like with_server, for a scenario that sends its own signals.
-fn with_process(scenario: fn(scenarios.HostProcess)) {
-  scenarios.run(main, autostart: false, () => {
-    server = scenarios.start_command("--listen 127.0.0.1:8090 --seed 28")
-    wait(1s)
-    scenario(server)
-  })
-}
-
 test "exams go on after SIGHUP, and newcomers are seated" with scenarios {
-  with_process(server => {
+  with_d3_process(server => {
     ask_and_claim("ann", "bb fa")
     _ = say("ann", "identity f by 2")
     for _ in 0..2 {
@@ -729,9 +714,9 @@ test "exams go on after SIGHUP, and newcomers are seated" with scenarios {
 }
 
 test "a shutdown first answers the lines that have arrived" with scenarios {
-  with_server(() => {
+  with_d3(() => {
     // The server is still sending the rules when the shutdown begins.
-    ann = net.connect("127.0.0.1", 8090)
+    ann = connect()
     ann.add("rules\n".repeat(200) + "ask f a\nclaim\nidentity f by 1\n")
     wait(1s)
     (_, received) = tasks.all(send_sigterm, () => read_to_the_end(ann, pause: 10ms))
@@ -741,8 +726,8 @@ test "a shutdown first answers the lines that have arrived" with scenarios {
 }
 
 test "a student who reads slowly gets the table, however many lines are waiting" with scenarios {
-  with_server(() => {
-    ann = net.connect("127.0.0.1", 8090)
+  with_d3(() => {
+    ann = connect()
     ann.add("rules\n".repeat(10_000))
     wait(1s)
     (_, received) = tasks.all(send_sigterm, () => read_to_the_end(ann, pause: 300ms))
@@ -752,22 +737,19 @@ test "a student who reads slowly gets the table, however many lines are waiting"
 }
 
 test "students who read nothing hold up neither a shutdown nor another's table" with scenarios {
-  with_server(() => {
+  with_d3(() => {
     // A send waits once 64 KB is unread. Some of these are stuck in a reply, some have room for the
     // table, and some have room for only part of it.
     stuck = List.filled_by(150, i => {
-      socket = net.connect("127.0.0.1", 8090)
+      socket = connect()
       socket.add("rules\n".repeat(49_000 / wording.rules().size) + "?\n".repeat(6 * i))
       socket
     })
 
     _ = say("ann", "ask b b")
-    since = checkpoint()
-    (_, first_second) = tasks.all(send_sigterm, () => receive("ann"))
+    (elapsed, first_second) = tasks.all(timed_shutdown, () => receive("ann"))
     expect first_second.ends_with("{d3_table}\nbye: you earned 0 of 15 credits\n")
-    expect since.exit_codes() == [0]
-    elapsed_ms = checkpoint().at - since.at
-    expect elapsed_ms <= 4000
+    expect elapsed <= 4s
 
     received = stuck.map(socket => read_to_the_end(socket) catch _ { "" })
     expect 0 < received.count(text => text.contains(d3_table)) < stuck.size
@@ -776,17 +758,13 @@ test "students who read nothing hold up neither a shutdown nor another's table" 
 
 test "a shutdown keeps to its time while an earlier ending is still unread" with scenarios {
   has_input_ended = each(false, true)
-  with_server(() => {
-    ann = net.connect("127.0.0.1", 8090)
+  with_d3(() => {
+    ann = connect()
     ann.add("rules\n".repeat(30) + "reveal\n")
     if has_input_ended { Net.shutdown(ann) }
     wait(1m)
 
-    since = checkpoint()
-    send_sigterm()
-    expect since.exit_codes() == [0]
-    elapsed_ms = checkpoint().at - since.at
-    expect elapsed_ms <= 4000
+    expect timed_shutdown() <= 4s
     expect read_to_the_end(ann).ends_with("rules\n{d3_table}\nbye: you earned 0 of 15 credits\n")
   })
 }
@@ -794,7 +772,7 @@ test "a shutdown keeps to its time while an earlier ending is still unread" with
 test "a connection that hasn't sent a whole line is told goodbye, without the table"
     with scenarios {
   sent = each("", "reveal", "x".repeat(3000))
-  with_server(() => {
+  with_d3(() => {
     _ = write_bytes("ann", sent, 1s)
     wait(31m)
     expect receive("ann") == "bye: you were silent for too long\n"
@@ -807,35 +785,16 @@ test "a connection that hasn't sent a whole line is told goodbye, without the ta
 
 test "an HTTP request gets nothing after the greeting" with scenarios {
   path = "a".repeat(each(0, 3000))
-  with_server(() => {
+  with_d3(() => {
     _ = receive("page")
     reply = write_bytes("page", "GET /{path} HTTP/1.1\r\n\r\nreveal\n", 1s)
     expect reply.is_closed() and reply.bytes().is_empty()
   })
 }
 
-// Fails if the connection is reset, which can lose what a client has yet to read.
-fn read_to_the_end(socket: net.Conn, pause: Duration = 0s) -> Text {
-  var received = List<u8>()
-  while socket.next() is some(bytes) {
-    received += bytes
-    _ = tasks.sleep(pause)
-  }
-
-  received.utf8_lossy()
-}
-
-// Sends the text, closes the sending side, and returns all that comes after the greeting.
-fn pipe_in(text: Str) -> Text {
-  socket = net.connect("127.0.0.1", 8090)
-  socket.add(text)
-  Net.shutdown(socket)
-  copy read_to_the_end(socket).cut_text(" about a b c d f g\n").1 else panic("no greeting")
-}
-
 test "the end of the input shows the table and the total" with scenarios {
   blank_tail = each("", " \r", " ".repeat(3000))
-  with_server(() => {
+  with_d3(() => {
     expect pipe_in("ask b b\nask f a\nclaim\nidentity f by 2\n" + blank_tail) == """
       answer: [1] b*b = f (7 questions left)
       answer: [2] f*a = a (6 questions left)
@@ -854,7 +813,7 @@ test "the end of the input shows the table and the total" with scenarios {
 test "a last line without its newline isn't run, and the student is told so" with scenarios {
   proof_line = "identity f by 2"
   last_line = each(proof_line, "reveal", proof_line.pad_end(3000), proof_line.pad_start(3000))
-  with_server(() => {
+  with_d3(() => {
     expect pipe_in("ask b b\nask f a\nclaim\n" + last_line) == """
       answer: [1] b*b = f (7 questions left)
       answer: [2] f*a = a (6 questions left)
@@ -870,20 +829,20 @@ test "a last line without its newline isn't run, and the student is told so" wit
 }
 
 test "input that goes on after reveal gets no answer, and no second table" with scenarios {
-  with_server(() => {
+  with_d3(() => {
     expect pipe_in("ask b b\nreveal\nask a a\n")
       == "answer: [1] b*b = f (7 questions left)\n{d3_table}\nbye: you earned 0 of 15 credits\n"
   })
 }
 
 test "input that ends before a whole line gets nothing" with scenarios {
-  with_server(() => { expect pipe_in(each("", "reveal", "x".repeat(3000))) == "" })
+  with_d3(() => { expect pipe_in(each("", "reveal", "x".repeat(3000))) == "" })
 }
 
 test "a student who pauses in reading gets every reply, and then the ending" with scenarios {
   pause = each(75s, 29m)
-  with_seed(6, () => {
-    ann = net.connect("127.0.0.1", 8090)
+  with_group("C12", () => {
+    ann = connect()
     ann.add("rules\n".repeat(300))
     Net.shutdown(ann)
     wait(pause)
@@ -897,7 +856,7 @@ type Departure = reveal | reveal_and_keep_typing | end_of_input | silence
 
 // Asks for the rules many times and leaves, and then pauses before each read of the replies.
 fn read_with_pauses(requests: Int, departure: Departure, pause: Duration) -> Text {
-  socket = net.connect("127.0.0.1", 8090)
+  socket = connect()
   socket.add("ask b b\n" + "rules\n".repeat(requests))
   match departure {
     :reveal | :reveal_and_keep_typing => socket.add("reveal\n")
@@ -931,7 +890,7 @@ test "no pause of under half an hour changes what a student reads" (
   var rng = random.stream(seed, 1)
   longest = 30m - 5s
   pause = if rng.chance(0.5) { longest } else { 1s * rng.below(longest.seconds()) }
-  with_server(() => {
+  with_d3(() => {
     expected = read_with_pauses(requests, departure, 0s)
     expect expected.ends_with("\nbye: you earned 0 of 15 credits\n")
     expect read_with_pauses(requests, departure, pause) == expected
@@ -941,7 +900,7 @@ test "no pause of under half an hour changes what a student reads" (
 test "a student whose replies are held up for over half an hour is cut off" with scenarios {
   (requests, departure) =
     each((300, Departure.end_of_input), (30, Departure.reveal_and_keep_typing))
-  with_server(() => { expect read_with_pauses(requests, departure, 31m) fails _ })
+  with_d3(() => { expect read_with_pauses(requests, departure, 31m) fails _ })
 }
 
 // The ways that an exam can end without the student's word.
@@ -961,41 +920,13 @@ fn interrupt(socket: net.Conn, interruption: Interruption) {
 
 test "an interrupted exam's total is out of full marks too" with scenarios {
   interruption = each(Interruption.all)
-  with_server(() => {
-    ann = net.connect("127.0.0.1", 8090)
+  with_d3(() => {
+    ann = connect()
     ann.add("ask a b\nask b a\nclaim\ngroup S3 by 1 2\n")
     wait(1s)
     interrupt(ann, interruption)
     expect read_to_the_end(ann).ends_with("\nbye: you earned 1 of 15 credits\n")
   })
-}
-
-// The lines of an exam that earns five credits and is then ended, among slips of every kind.
-fn untidy_exam(edit rng: random.Rng) -> List<Text> {
-  questions: List<Text> = ["ask b b", "ask f a", "ask a b", "ask b a", "claim"]
-  claims: List<Text> = ["identity f by 2", "order b 2 by 1 2", "subgroup b f by 1 2"]
-  about_the_group: List<Text> = ["group D3 by 3 4", "nonabelian by 3 4"]
-  var lines = questions + claims + about_the_group + ["reveal", "ask a a"]
-  slips: List<Text> = ["", " \t", "help", "aks a b", "order a 6", "ask a a"]
-  for _ in 0..rng.below(5) {
-    width = [0, 0, 1024, 1025, 20_000][rng.below(5)]
-    slip = slips[rng.below(slips.size)]
-    padded = if rng.chance(0.5) { slip.pad_start(width) } else { slip.pad_end(width) }
-    lines.insert(rng.below(lines.size), padded)
-  }
-
-  lines
-}
-
-// Sends the text in pieces, which needn't end where its lines do.
-fn dribble(socket: net.Conn, text: Str, edit rng: random.Rng) {
-  var sent = 0
-  while sent < text.size {
-    size = rng.between(1, text.size - sent)
-    _ = Net.write(socket, text.bytes[sent..sent + size])
-    sent += size
-    wait(10ms)
-  }
 }
 
 test "however an exam is interrupted, it ends as reveal would have ended it" (
@@ -1014,13 +945,13 @@ test "however an exam is interrupted, it ends as reveal would have ended it" (
     notice = "error: your last line had no newline, so it wasn't run\n" + notice
   }
 
-  with_server(() => {
-    twin = net.connect("127.0.0.1", 8090)
+  with_d3(() => {
+    twin = connect()
     twin.add(whole_lines + "reveal\n")
     var expected = read_to_the_end(twin)
     if not lines[..count].has("reveal") { expected = expected.replace(d3_table, notice + d3_table) }
 
-    ann = net.connect("127.0.0.1", 8090)
+    ann = connect()
     dribble(ann, whole_lines + unfinished, edit rng)
     interrupt(ann, interruption)
 
@@ -1033,7 +964,7 @@ test "however an exam is interrupted, it ends as reveal would have ended it" (
 fn sit_and_shut_down(server: scenarios.HostProcess, seed: u64) -> (Text, Int?) {
   var rng = random.stream(seed, 1)
   lines = untidy_exam(edit rng)
-  ann = net.connect("127.0.0.1", 8090)
+  ann = connect()
   wait(10ms)
   for line in lines[..rng.below(lines.size)] { dribble(ann, "{line}\n", edit rng) }
 
@@ -1043,8 +974,8 @@ fn sit_and_shut_down(server: scenarios.HostProcess, seed: u64) -> (Text, Int?) {
 
 test "SIGHUP changes nothing, whenever and however often it comes" (seed: u64) with scenarios {
   var expected = ""
-  with_process(server => { expected = sit_and_shut_down(server, seed).0 })
-  with_process(server => {
+  with_d3_process(server => { expected = sit_and_shut_down(server, seed).0 })
+  with_d3_process(server => {
     disturbed = tasks.cancel_when(
       () => sit_and_shut_down(server, seed),
       () => {
@@ -1073,7 +1004,7 @@ fn other_replies(lines: [Text]) -> List<Text> {
 test "status changes no other reply, wherever it comes" (seed: u64) with scenarios {
   var rng = random.stream(seed, 1)
   lines = untidy_exam(edit rng)
-  with_server(() => {
+  with_d3(() => {
     expect other_replies(lines.map(line => "status\n{line}")) == other_replies(lines)
   })
 }
@@ -1163,7 +1094,7 @@ test "the audit isn't satisfied by products that leave the claim open" {
 }
 
 test "a whole exam stands up to the table that's revealed" (seed: u64) with scenarios {
-  scenarios.run(main, settings: ["--listen", "127.0.0.1:8090", "--seed", "{seed}"], () => {
+  with_seed(seed, () => {
     var rng = random.stream(seed, 1)
     greeting = receive("ann")
     elements = (greeting.cut_text(" about ").1 else panic("no elements")).words().list()
@@ -1314,17 +1245,6 @@ fn ModelExam.status(self, sentences: [Text]) -> Text {
   }
 }
 
-fn typed(claimed: Statement) -> Text {
-  match claimed {
-    :identity(x) => "identity {name(x)}"
-    :order(x, n) => "order {name(x)} {n}"
-    :subgroup(members) => "subgroup {members.keys().sorted().map(name).join(" ")}"
-    :abelian => "abelian"
-    :nonabelian => "nonabelian"
-    :group(named) => "group {named.name()}"
-  }
-}
-
 fn statement_about_the_group(hidden: Group, edit rng: random.Rng) -> Statement {
   candidates = collection.candidates(hidden.size)
   match rng.below(4) {
@@ -1349,20 +1269,13 @@ fn likely_statement(hidden: Group, edit rng: random.Rng) -> Statement {
   }
 }
 
-// Returns the line that ends a reply, which has to be the only one that isn't indented.
-fn status_line(reply: Str) -> Text {
-  lines = reply.lines()
-  expect lines[..lines.size - 1].all(line => line.starts_with("  "))
-  copy lines[lines.size - 1]
-}
-
 test "a whole exam goes as a plain model says" (seed: u64) with scenarios {
-  scenarios.run(main, settings: ["--listen", "127.0.0.1:8090", "--seed", "{seed}"], () => {
+  with_seed(seed, () => {
     drawn = collection.draw(seed)
     hidden = drawn.group
     truth = whole_table(hidden)
     var rng = random.stream(seed, 1), model = ModelExam(drawn), sentences = List<Text>()
-    expect status_line(receive("ann")).starts_with("ready: {model.questions_left()} questions")
+    expect last_line(receive("ann")).starts_with("ready: {model.questions_left()} questions")
     for step in 0..65 {
       if rng.chance(0.03) {
         model.has_stopped_asking = true
@@ -1384,10 +1297,10 @@ test "a whole exam goes as a plain model says" (seed: u64) with scenarios {
 
         (opening, ending) = model.defend(truth, claimed, citations)
         line = "{typed(claimed)} by {citations.map(n => "{n}").join(" ")}"
-        status = status_line(say("ann", line))
-        expect status.starts_with(opening) and status.ends_with(ending)
-        if status.strip_suffix(" (1 credit)") is some(verdict) {
-          sentences.push(verdict.trim_prefix("proved: "))
+        verdict = last_line(say("ann", line))
+        expect verdict.starts_with(opening) and verdict.ends_with(ending)
+        if verdict.strip_suffix(" (1 credit)") is some(credited) {
+          sentences.push(credited.trim_prefix("proved: "))
         }
       }
 
@@ -1396,6 +1309,6 @@ test "a whole exam goes as a plain model says" (seed: u64) with scenarios {
 
     farewell = say("ann", "reveal")
     expect farewell.count("You proved that") == model.credited.size
-    expect status_line(farewell) == "bye: you earned {model.mark()}"
+    expect last_line(farewell) == "bye: you earned {model.mark()}"
   })
 }
