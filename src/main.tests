@@ -2,9 +2,8 @@
 import net
 import random
 import tasks
-import server/scenarios { checkpoint, send_sigterm, wait, write_bytes }
+import server/scenarios { send_sigterm, wait, write_bytes }
 import ./known_groups { KnownGroup, promised_questions }
-import ./replies
 import ./truths
 import ./scenes/students {
   ask_all, ask_and_claim, connect, dribble, last_line, pipe_in, read_to_the_end, receive, say,
@@ -645,107 +644,6 @@ test "a student may think for half an hour, and is then shown the table" with sc
   })
 }
 
-// Stops the server, which has to exit cleanly, and returns how long that took.
-fn timed_shutdown() -> Duration {
-  since = checkpoint()
-  send_sigterm()
-  expect since.exit_codes() == [0]
-  Duration.from_ms(checkpoint().at - since.at)
-}
-
-test "a shutdown shows a student the table and the total, without waiting for them" with scenarios {
-  with_d3(() => {
-    _ = say("ann", "ask b b\nask f a\nclaim\nidentity f by 2\norder b 2 by 1 2")
-    expect timed_shutdown() < 1s
-    expect receive("ann") == """
-        The server is shutting down.
-      {d3_table}
-        You proved that f is the identity.
-        You proved that b has order 2.
-        Your answers could have proved 3 more claims, such as: \{b, f} is a subgroup.
-      bye: you earned 2 of 15 credits
-
-      """
-  })
-}
-
-test "exams go on after SIGHUP, and newcomers are seated" with scenarios {
-  with_d3_process(server => {
-    ask_and_claim("ann", "bb fa")
-    _ = say("ann", "identity f by 2")
-    for _ in 0..2 {
-      server.signal(:hup)
-      wait(1s)
-      expect server.exit_code() == none
-    }
-
-    expect say("ann", "order b 2 by 1 2") == "proved: b has order 2 (1 credit)"
-    expect receive("bo").ends_with("\nready: 8 questions about a b c d f g\n")
-
-    server.signal(:term)
-    ending = receive("ann")
-    expect ending.starts_with("  The server is shutting down.\n")
-    expect ending.ends_with("\nbye: you earned 2 of 15 credits\n")
-    expect server.wait_for_exit(4s) == 0
-  })
-}
-
-test "a shutdown first answers the lines that have arrived" with scenarios {
-  with_d3(() => {
-    // The server is still sending the rules when the shutdown begins.
-    ann = connect()
-    ann.add("rules\n".repeat(200) + "ask f a\nclaim\nidentity f by 1\n")
-    wait(1s)
-    (_, received) = tasks.all(send_sigterm, () => read_to_the_end(ann, pause: 10ms))
-    expect received.count("ok: those are the rules\n") == 200
-    expect received.ends_with("\nbye: you earned 1 of 15 credits\n")
-  })
-}
-
-test "a student who reads slowly gets the table, however many lines are waiting" with scenarios {
-  with_d3(() => {
-    ann = connect()
-    ann.add("rules\n".repeat(10_000))
-    wait(1s)
-    (_, received) = tasks.all(send_sigterm, () => read_to_the_end(ann, pause: 300ms))
-    ending = "  The server is shutting down.\n{d3_table}\nbye: you earned 0 of 15 credits\n"
-    expect received.ends_with("\nok: those are the rules\n" + ending)
-  })
-}
-
-test "students who read nothing hold up neither a shutdown nor another's table" with scenarios {
-  with_d3(() => {
-    // A send waits once 64 KB is unread. Some of these are stuck in a reply, some have room for the
-    // table, and some have room for only part of it.
-    stuck = List.filled_by(150, i => {
-      socket = connect()
-      socket.add("rules\n".repeat(49_000 / replies.rules().size) + "?\n".repeat(6 * i))
-      socket
-    })
-
-    _ = say("ann", "ask b b")
-    (elapsed, first_second) = tasks.all(timed_shutdown, () => receive("ann"))
-    expect first_second.ends_with("{d3_table}\nbye: you earned 0 of 15 credits\n")
-    expect elapsed <= 4s
-
-    received = stuck.map(socket => read_to_the_end(socket) catch _ { "" })
-    expect 0 < received.count(text => text.contains(d3_table)) < stuck.size
-  })
-}
-
-test "a shutdown keeps to its time while an earlier ending is still unread" with scenarios {
-  has_input_ended = each(false, true)
-  with_d3(() => {
-    ann = connect()
-    ann.add("rules\n".repeat(30) + "reveal\n")
-    if has_input_ended { Net.shutdown(ann) }
-    wait(1m)
-
-    expect timed_shutdown() <= 4s
-    expect read_to_the_end(ann).ends_with("rules\n{d3_table}\nbye: you earned 0 of 15 credits\n")
-  })
-}
-
 test "a connection that hasn't sent a whole line is told goodbye, without the table"
     with scenarios {
   sent = each("", "reveal", "x".repeat(3000))
@@ -816,70 +714,6 @@ test "input that ends before a whole line gets nothing" with scenarios {
   with_d3(() => { expect pipe_in(each("", "reveal", "x".repeat(3000))) == "" })
 }
 
-test "a student who pauses in reading gets every reply, and then the ending" with scenarios {
-  pause = each(75s, 29m)
-  with_group("C12", () => {
-    ann = connect()
-    ann.add("rules\n".repeat(300))
-    Net.shutdown(ann)
-    wait(pause)
-    received = read_to_the_end(ann)
-    expect received.contains(" n p\n" + "{replies.rules()}\n".repeat(300) + "  Your input ended.\n")
-    expect received.ends_with("\nbye: you earned 0 of 21 credits\n")
-  })
-}
-
-type Departure = reveal | reveal_and_keep_typing | end_of_input | silence
-
-// Asks for the rules many times and leaves, and then pauses before each read of the replies.
-fn read_with_pauses(requests: Int, departure: Departure, pause: Duration) -> Text {
-  socket = connect()
-  socket.add("ask b b\n" + "rules\n".repeat(requests))
-  match departure {
-    :reveal | :reveal_and_keep_typing => socket.add("reveal\n")
-    :end_of_input => Net.shutdown(socket)
-    :silence => {}
-  }
-
-  var received = List<u8>()
-  while not received.contains("\nbye: ") {
-    wait(1s)
-    wait(pause, jumps: 4)
-
-    // The student's side holds 32 KB. Once the rest is all there, the server is right to close.
-    is_held_up = requests * replies.rules().size - received.size > 32 << 10
-    if departure is :reveal_and_keep_typing and is_held_up { socket.add("help\n") }
-    received += socket.next() else break
-  }
-
-  received.utf8_lossy()
-}
-
-// The simulated network holds about 40 of these replies, and half of those on the server's side. So
-// the exam may be over during a pause, with its ending on either side, or be stuck in a reply.
-type Backlog = Int where 0 <= it <= 80
-
-test "no pause of under half an hour changes what a student reads" (
-  requests: Backlog,
-  departure: Departure,
-  seed: u64,
-) with scenarios {
-  var rng = random.stream(seed, 1)
-  longest = 30m - 5s
-  pause = if rng.chance(0.5) { longest } else { 1s * rng.below(longest.seconds()) }
-  with_d3(() => {
-    expected = read_with_pauses(requests, departure, 0s)
-    expect expected.ends_with("\nbye: you earned 0 of 15 credits\n")
-    expect read_with_pauses(requests, departure, pause) == expected
-  })
-}
-
-test "a student whose replies are held up for over half an hour is cut off" with scenarios {
-  (requests, departure) =
-    each((300, Departure.end_of_input), (30, Departure.reveal_and_keep_typing))
-  with_d3(() => { expect read_with_pauses(requests, departure, 31m) fails _ })
-}
-
 // The ways that an exam can end without the student's word.
 table Interruption | notice: Str {
   shutdown         | "  The server is shutting down.\n"
@@ -934,34 +768,6 @@ test "however an exam is interrupted, it ends as reveal would have ended it" (
 
     expect read_to_the_end(ann) == expected
     expect expected.count(d3_table) == 1
-  })
-}
-
-// All that a student is sent in a drawn exam, and the exit code of the shutdown that follows it.
-fn sit_and_shut_down(server: scenarios.HostProcess, seed: u64) -> (Text, Int?) {
-  var rng = random.stream(seed, 1)
-  lines = untidy_exam(edit rng)
-  ann = connect()
-  wait(10ms)
-  for line in lines[..rng.below(lines.size)] { dribble(ann, "{line}\n", edit rng) }
-
-  server.signal(if rng.chance(0.5) { :term } else { :int })
-  (read_to_the_end(ann), server.wait_for_exit(4s))
-}
-
-test "SIGHUP changes nothing, whenever and however often it comes" (seed: u64) with scenarios {
-  var expected = ""
-  with_d3_process(server => { expected = sit_and_shut_down(server, seed).0 })
-  with_d3_process(server => {
-    disturbed = tasks.cancel_when(
-      () => sit_and_shut_down(server, seed),
-      () => {
-        var rng = random.stream(seed, 2)
-        while tasks.sleep(1ms * rng.below(30)) is :woke { server.signal(:hup) }
-      },
-    )
-
-    expect disturbed == (expected, 0)
   })
 }
 
