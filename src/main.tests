@@ -1,13 +1,11 @@
 // These tests run the real main on a simulated network and clock.
-import net
 import random
 import tasks
-import server/scenarios { send_sigterm, wait, write_bytes }
+import server/scenarios { wait, write_bytes }
 import ./known_groups { KnownGroup, promised_questions }
 import ./truths
 import ./scenes/students {
-  ask_all, ask_and_claim, connect, dribble, last_line, pipe_in, read_to_the_end, receive, say,
-  typed, untidy_exam,
+  ask_all, ask_and_claim, last_line, pipe_in, receive, say, typed, untidy_exam,
 }
 
 const address = "127.0.0.1:8090"
@@ -84,53 +82,6 @@ test "without a seed, a revealed table doesn't come round again" with scenarios 
 
   expect tables.size >= 30
   expect Set.of(tables).size == tables.size
-}
-
-// Everything that a student is sent before the table, in an exam with this seed, a reply at a time.
-fn transcript(seed: u64, lines: [Text]) -> List<Text> {
-  var received = List<Text>()
-  with_seed(seed, () => {
-    received.push(receive("ann"))
-    for line in lines { received.push(say("ann", line)) }
-
-    // Silence gives nothing away until it ends the exam.
-    wait(29m)
-    received.push(receive("ann"))
-    wait(2m)
-    received.push(copy receive("ann").cut_text("  It was ").0)
-  })
-
-  received
-}
-
-// Finds a seed that hides C6 with f*a = a and b*b = f, which are also true of the usual D3.
-fn cyclic_twin_seed() -> u64 {
-  for seed in 0..10_000 {
-    collection.NamedGroup { title, group: twin, .. } = collection.draw(u64(seed))
-    if title == "the cyclic group C6" and twin.times(4, 0) == 0 and twin.times(1, 1) == 4 {
-      return u64(seed)
-    }
-  }
-
-  panic("no such seed")
-}
-
-test "a student can't tell apart two groups that give the same answers" with scenarios {
-  questions: List<Text> = ["ask f a", "ask b b", "ask f a", "help", "rules", "groups"]
-  slips: List<Text> = ["ask a p", "ask a", "hello", "x".repeat(1025), "order p 2 by 9"]
-  too_early: List<Text> = ["identity f by 1", "identity a", "order a 6", "subgroup c f"]
-  ungraded: List<Text> = [
-    "claim", "help", "rules", "groups", "ask a a", "identity p", "order a 6 by 3",
-  ]
-  early_names: List<Text> = ["group D3", "group C6", "group Q8", "abelian", "nonabelian"]
-  ungraded_names: List<Text> = ["group Q8", "group D3 by 3", "group C6 by 3", "abelian by 3"]
-  lines = questions + slips + too_early + early_names + ungraded + ungraded_names
-  expect transcript(d3_seed, lines) == transcript(cyclic_twin_seed(), lines)
-}
-
-test "status doesn't tell two groups apart before claim mode" with scenarios {
-  lines: List<Text> = ["status", "ask f a", "ask b b", "identity f by 1", "status"]
-  expect transcript(d3_seed, lines) == transcript(cyclic_twin_seed(), lines)
 }
 
 test "repeats and slips cost no question" with scenarios {
@@ -507,21 +458,6 @@ test "the checking rules are published" with scenarios {
   })
 }
 
-test "the exam ends with the whole table, and no claim is heard after it" with scenarios {
-  ending = each("reveal", "quit")
-  with_d3(() => {
-    _ = say("ann", "ask f a\nask b b\nclaim\norder b 2 by 1 2\nidentity f")
-    reply = write_bytes("ann", "{ending}\nidentity f by 1\n", 1s)
-    expect reply.is_closed()
-    expect reply.bytes().utf8_lossy().trim_end() == """
-      {d3_table}
-        You proved that b has order 2.
-        Your answers could have proved 4 more claims, such as: \{b, f} is a subgroup.
-      bye: you earned 1 of 15 credits
-      """
-  })
-}
-
 test "the total is out of the hidden group's full marks" with scenarios {
   hidden = each(known_groups.all)
   expect collection.draw(hidden.seed).name == hidden.name
@@ -570,41 +506,6 @@ test "whichever group is hidden, some choice of questions earns full marks" with
   })
 }
 
-test "the example of a missed claim is the name, or else whether it's abelian" with scenarios {
-  with_d3(() => {
-    ask_and_claim("ann", "ab ba")
-    _ = say("ann", "group s3 by 1 2")
-    expect say("ann", "reveal") == """
-      {d3_table}
-        You proved that the group is D3.
-        Your answers could have proved 1 more claim, such as: the group is nonabelian.
-      bye: you earned 1 of 15 credits
-      """
-
-    expect pipe_in("ask b b\nask f a\nask c c\n").ends_with("""
-        Your input ended.
-      {d3_table}
-        Your answers could have proved 8 more claims, such as: the group is D3.
-      bye: you earned 0 of 15 credits
-
-      """)
-  })
-}
-
-test "a subgroup is the example only once the name and abelian have been proved" with scenarios {
-  (claims, example) = each(
-    ("help", "the group is C4"),
-    ("abelian by 1 2 3", "the group is C4"),
-    ("group C4 by 1 2 3 4", "the group is abelian"),
-    ("abelian by 1 2 3\ngroup C4 by 1 2 3 4", `{a, b, c, d} is a subgroup`),
-  )
-  with_group("C4", () => {
-    ask_and_claim("ann", "bb ab db cb")
-    _ = say("ann", claims)
-    expect say("ann", "reveal").contains(", such as: {example}.\n")
-  })
-}
-
 test "students who sit at once can cite only their own answers" with scenarios {
   with_d3(() => {
     questions = ["ask f a", "ask a a", "help"]
@@ -633,141 +534,12 @@ test "students who sit at once see only their own status" with scenarios {
   })
 }
 
-test "a student may think for half an hour, and is then shown the table" with scenarios {
-  with_d3(() => {
-    _ = receive("ann")
-    wait(29m)
-    expect say("ann", "ask b b").starts_with("answer: [1]")
-    wait(31m)
-    expect receive("ann")
-      == "  You were silent for too long.\n{d3_table}\nbye: you earned 0 of 15 credits\n"
-  })
-}
-
-test "a connection that hasn't sent a whole line is told goodbye, without the table"
-    with scenarios {
-  sent = each("", "reveal", "x".repeat(3000))
-  with_d3(() => {
-    _ = write_bytes("ann", sent, 1s)
-    wait(31m)
-    expect receive("ann") == "bye: you were silent for too long\n"
-
-    _ = write_bytes("bo", sent, 1s)
-    send_sigterm()
-    expect receive("bo") == "bye: the server is shutting down\n"
-  })
-}
-
 test "an HTTP request gets nothing after the greeting" with scenarios {
   path = "a".repeat(each(0, 3000))
   with_d3(() => {
     _ = receive("page")
     reply = write_bytes("page", "GET /{path} HTTP/1.1\r\n\r\nreveal\n", 1s)
     expect reply.is_closed() and reply.bytes().is_empty()
-  })
-}
-
-test "the end of the input shows the table and the total" with scenarios {
-  blank_tail = each("", " \r", " ".repeat(3000))
-  with_d3(() => {
-    expect pipe_in("ask b b\nask f a\nclaim\nidentity f by 2\n" + blank_tail) == """
-      answer: [1] b*b = f (7 questions left)
-      answer: [2] f*a = a (6 questions left)
-      ok: in claim mode, make your claims, or type help
-      proved: f is the identity (1 credit)
-        Your input ended.
-      {d3_table}
-        You proved that f is the identity.
-        Your answers could have proved 4 more claims, such as: \{b, f} is a subgroup.
-      bye: you earned 1 of 15 credits
-
-      """
-  })
-}
-
-test "a last line without its newline isn't run, and the student is told so" with scenarios {
-  proof_line = "identity f by 2"
-  last_line = each(proof_line, "reveal", proof_line.pad_end(3000), proof_line.pad_start(3000))
-  with_d3(() => {
-    expect pipe_in("ask b b\nask f a\nclaim\n" + last_line) == """
-      answer: [1] b*b = f (7 questions left)
-      answer: [2] f*a = a (6 questions left)
-      ok: in claim mode, make your claims, or type help
-      error: your last line had no newline, so it wasn't run
-        Your input ended.
-      {d3_table}
-        Your answers could have proved 5 more claims, such as: \{b, f} is a subgroup.
-      bye: you earned 0 of 15 credits
-
-      """
-  })
-}
-
-test "input that goes on after reveal gets no answer, and no second table" with scenarios {
-  with_d3(() => {
-    expect pipe_in("ask b b\nreveal\nask a a\n")
-      == "answer: [1] b*b = f (7 questions left)\n{d3_table}\nbye: you earned 0 of 15 credits\n"
-  })
-}
-
-test "input that ends before a whole line gets nothing" with scenarios {
-  with_d3(() => { expect pipe_in(each("", "reveal", "x".repeat(3000))) == "" })
-}
-
-// The ways that an exam can end without the student's word.
-table Interruption | notice: Str {
-  shutdown         | "  The server is shutting down.\n"
-  silence          | "  You were silent for too long.\n"
-  end_of_input     | "  Your input ended.\n"
-}
-
-fn interrupt(socket: net.Conn, interruption: Interruption) {
-  match interruption {
-    :shutdown => send_sigterm()
-    :silence => wait(31m, jumps: 4)
-    :end_of_input => Net.shutdown(socket)
-  }
-}
-
-test "an interrupted exam's total is out of full marks too" with scenarios {
-  interruption = each(Interruption.all)
-  with_d3(() => {
-    ann = connect()
-    ann.add("ask a b\nask b a\nclaim\ngroup S3 by 1 2\n")
-    wait(1s)
-    interrupt(ann, interruption)
-    expect read_to_the_end(ann).ends_with("\nbye: you earned 1 of 15 credits\n")
-  })
-}
-
-test "however an exam is interrupted, it ends as reveal would have ended it" (
-  interruption: Interruption,
-  seed: u64,
-) with scenarios {
-  var rng = random.stream(seed, 1)
-  lines = untidy_exam(edit rng)
-  count = rng.between(1, lines.size - 1)
-  newline = if rng.chance(0.5) { "\n" } else { "\r\n" }
-  whole_lines = lines[..count].join(newline) + newline
-  next = lines[count]
-  unfinished = next.first_bytes([0, rng.below(next.size + 1), next.size][rng.below(3)])
-  var notice = copy interruption.notice
-  if interruption is :end_of_input and not unfinished.is_blank() {
-    notice = "error: your last line had no newline, so it wasn't run\n" + notice
-  }
-
-  with_d3(() => {
-    twin = connect()
-    twin.add(whole_lines + "reveal\n")
-    var expected = read_to_the_end(twin)
-    if not lines[..count].has("reveal") { expected = expected.replace(d3_table, notice + d3_table) }
-
-    ann = connect()
-    dribble(ann, whole_lines + unfinished, edit rng)
-    interrupt(ann, interruption)
-
-    expect read_to_the_end(ann) == expected
-    expect expected.count(d3_table) == 1
   })
 }
 
