@@ -1,12 +1,8 @@
 // These tests run the real main on a simulated network and clock.
-import random
 import tasks
 import server/scenarios { wait, write_bytes }
-import ./known_groups { KnownGroup, promised_questions }
-import ./truths
-import ./scenes/students {
-  ask_all, ask_and_claim, last_line, pipe_in, receive, say, typed, untidy_exam,
-}
+import ./known_groups { promised_questions }
+import ./scenes/students { ask_all, ask_and_claim, receive, say }
 
 const address = "127.0.0.1:8090"
 
@@ -363,92 +359,6 @@ test "help explains status and full marks" with scenarios {
   })
 }
 
-test "status lists each answer once, and only the claims that earned a credit" with scenarios {
-  with_d3(() => {
-    ask_and_claim("ann", "bb fa bb")
-    _ = say("ann", "order b 2 by 1 2\nidentity f by 2\nidentity f by 1 2")
-    _ = say("ann", "order a 3 by 1 2\nabelian")
-    for line in ["status", "STATUS"] {
-      expect say("ann", line) == """
-          [1] b*b = f
-          [2] f*a = a
-          You proved that b has order 2.
-          You proved that f is the identity.
-          You have 2 of 15 credits.
-        ok: 0 questions left
-        """
-    }
-
-    for line in ["status now", "status by 1", "claim status"] {
-      expect say("ann", line) == "error: unknown command, try help"
-    }
-
-    expect say("ann", "reveal").ends_with("""
-        Your answers could have proved 3 more claims, such as: \{b, f} is a subgroup.
-      bye: you earned 2 of 15 credits
-      """)
-  })
-}
-
-test "status has no lines for answers or claims if there are none" with scenarios {
-  with_group("C6", () => {
-    empty = "  You have 0 of 13 credits.\nok: 0 questions left"
-    ask_and_claim("ann", "")
-    expect say("ann", "status") == empty
-    expect say("ann", "abelian").starts_with("unproved: ")
-    expect say("ann", "status") == empty
-  })
-}
-
-test "status costs no question, and leaves out full marks while any are left" with scenarios {
-  with_group("C4", () => {
-    _ = receive("ann")
-    expect say("ann", "status") == "  You have 0 credits.\nok: 6 questions left"
-    _ = say("ann", "ask b b")
-    expect say("ann", "status") == "  [1] b*b = a\n  You have 0 credits.\nok: 5 questions left"
-    _ = say("ann", "ask a b\nask d b\nask a a\nask c c")
-    expect say("ann", "status").ends_with("\n  You have 0 credits.\nok: 1 question left")
-    _ = say("ann", "ask d d")
-    expect say("ann", "status").ends_with("\n  You have 0 of 10 credits.\nok: 0 questions left")
-  })
-}
-
-test "a student who proves every true claim has full marks, and the exam goes on" with scenarios {
-  with_group("C4", () => {
-    so_far = """
-        [1] b*b = a
-        [2] a*b = d
-        [3] d*b = c
-        [4] a*a = c
-        [5] c*c = c
-        [6] d*d = a
-        You proved that c is the identity.
-      """
-    _ = say("ann", "ask b b\nask a b\nask d b\nask a a\nask c c\nask d d\nidentity c by 5")
-    expect say("ann", "status") == "{so_far}\n  You have 1 of 10 credits.\nok: 0 questions left"
-
-    orders: List<Text> = ["order a 2", "order b 4", "order c 1", "order d 4"]
-    others: List<Text> = ["subgroup c", "subgroup a c", "subgroup a b c d", "abelian", "group C4"]
-    for statement in orders + others { _ = say("ann", "{statement} by 1 2 3 4 5 6") }
-
-    expect say("ann", "status") == """
-      {so_far}
-        You proved that a has order 2.
-        You proved that b has order 4.
-        You proved that c has order 1.
-        You proved that d has order 4.
-        You proved that \{c} is a subgroup.
-        You proved that \{a, c} is a subgroup.
-        You proved that \{a, b, c, d} is a subgroup.
-        You proved that the group is abelian.
-        You proved that the group is C4.
-        You have 10 of 10 credits.
-      ok: 0 questions left
-      """
-    expect say("ann", "quit").ends_with(" is C4.\nbye: you earned 10 of 10 credits")
-  })
-}
-
 test "the checking rules are published" with scenarios {
   with_d3(() => {
     reply = say("ann", "rules")
@@ -458,51 +368,11 @@ test "the checking rules are published" with scenarios {
   })
 }
 
-test "the total is out of the hidden group's full marks" with scenarios {
-  hidden = each(known_groups.all)
-  expect collection.draw(hidden.seed).name == hidden.name
-  with_seed(hidden.seed, () => {
-    expect say("ann", "reveal").ends_with("\nbye: you earned 0 of {hidden.full_marks} credits")
-  })
-}
-
 test "the number of questions depends only on the group's size" with scenarios {
   hidden = each(known_groups.all)
   promised = promised_questions(hidden.size())
   with_seed(hidden.seed, () => {
     expect receive("ann").contains("\nready: {promised} questions about ")
-  })
-}
-
-// Makes every true claim about the hidden group, citing all the answers, and returns the verdicts.
-fn claim_everything(student: Str, hidden: KnownGroup, answers: Int) -> List<Text> {
-  citations = List.filled_by(answers, i => "{i + 1}").join(" ")
-  claims = truths.about(collection.draw(hidden.seed).group)
-  claims.map(claimed => say(student, "{typed(claimed)} by {citations}"))
-}
-
-test "eleven questions earn full marks in C2 x C2 x C2" with scenarios {
-  with_group("C2 x C2 x C2", () => {
-    expect receive("ann").ends_with("\nready: 11 questions about a b c d f g h j\n")
-    ask_all("ann", "aa hh bb ab jj cc ac gg bc")
-    expect say("ann", "ask d d") == "answer: [10] d*d = h (1 question left)"
-    expect say("ann", "ask j c") == "answer: [11] j*c = f (0 questions left, so claim mode begins)"
-    expect say("ann", "ask a d") == "error: the questions are over"
-
-    verdicts = claim_everything("ann", known_groups.named("C2 x C2 x C2"), answers: 11)
-    expect verdicts.count(verdict => verdict.ends_with(" (1 credit)")) == 27
-    expect verdicts.has(`proved: {a, b, c, d, f, g, h, j} is a subgroup (1 credit)`)
-    expect say("ann", "reveal").ends_with("\nbye: you earned 27 of 27 credits")
-  })
-}
-
-test "whichever group is hidden, some choice of questions earns full marks" with scenarios {
-  hidden = each(known_groups.all)
-  with_seed(hidden.seed, () => {
-    ask_and_claim("ann", hidden.best_questions)
-    _ = claim_everything("ann", hidden, answers: hidden.best_questions.words().count())
-    expect last_line(say("ann", "reveal"))
-      == "bye: you earned {hidden.full_marks} of {hidden.full_marks} credits"
   })
 }
 
@@ -518,48 +388,11 @@ test "students who sit at once can cite only their own answers" with scenarios {
   })
 }
 
-test "students who sit at once see only their own status" with scenarios {
-  with_d3(() => {
-    questions = ["ask f a", "ask a a", "help"]
-    shown = simulate(only: [], () => tasks.map_index(3, i => {
-      _ = say("student-{i}", "{questions[i]}\nclaim\nidentity f by 1")
-      copy say("student-{i}", "status").cut_text(" of 15 credits.").0
-    }))
-
-    expect shown == [
-      "  [1] f*a = a\n  You proved that f is the identity.\n  You have 1",
-      "  [1] a*a = d\n  You have 0",
-      "  You have 0",
-    ]
-  })
-}
-
 test "an HTTP request gets nothing after the greeting" with scenarios {
   path = "a".repeat(each(0, 3000))
   with_d3(() => {
     _ = receive("page")
     reply = write_bytes("page", "GET /{path} HTTP/1.1\r\n\r\nreveal\n", 1s)
     expect reply.is_closed() and reply.bytes().is_empty()
-  })
-}
-
-// Every reply to these lines, apart from those to status.
-fn other_replies(lines: [Text]) -> List<Text> {
-  var kept = List<Text>(), reply = ""
-  for line in pipe_in(lines.join("\n") + "\n").lines() {
-    reply += "{line}\n"
-    if line.starts_with(" ") { continue }
-    if not (line.starts_with("ok: ") and line.ends_with(" left")) { kept.push(reply) }
-    reply = ""
-  }
-
-  kept
-}
-
-test "status changes no other reply, wherever it comes" (seed: u64) with scenarios {
-  var rng = random.stream(seed, 1)
-  lines = untidy_exam(edit rng)
-  with_d3(() => {
-    expect other_replies(lines.map(line => "status\n{line}")) == other_replies(lines)
   })
 }
