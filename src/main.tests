@@ -68,3 +68,26 @@ test "without a seed, a revealed table doesn't come round again" with scenarios 
   expect tables.size >= 30
   expect Set.of(tables).size == tables.size
 }
+
+test "a bad option stops the server, which says why" with scenarios {
+  (arguments, complaint) = each(
+    ("", "--listen is needed"),
+    ("--listen {address} --seed banana", "--seed has to be an integer"),
+    ("--listen {address} --seed -1", "--seed is out of range"),
+  )
+  scenarios.run(main, autostart: false, () => {
+    outcome = scenarios.run_command(arguments)
+    expect outcome.exit_code == 2 and outcome.stdout == ""
+    expect outcome.stderr.contains(complaint)
+  })
+}
+
+test "a second copy on the same address stops, and exams on the first go on" with scenarios {
+  with_d3(() => {
+    _ = say("ann", "ask b b")
+    outcome = scenarios.run_command("--listen {address}")
+    expect outcome.exit_code == 1 and outcome.stdout == ""
+    expect outcome.stderr.contains("the address is already in use")
+    expect say("ann", "ask f a") == "answer: [2] f*a = a (6 questions left)"
+  })
+}

@@ -6,7 +6,6 @@ import ../known_groups { KnownGroup }
 import ../main { with_group, with_seed }
 import ../names
 import ../plain_rules { Facts }
-import ../statement
 import ./students { ask_and_claim, last_line, receive, say }
 
 // The revealed table as a student reads it. It shares no code with the server.

@@ -2,9 +2,10 @@
 import net
 import random
 import server/scenarios { send_sigterm, wait, write_bytes }
-import ../main { d3_table, with_d3, with_group }
+import ../known_groups
+import ../main { d3_table, with_d3, with_group, with_seed }
 import ./students {
-  ask_and_claim, connect, dribble, pipe_in, read_to_the_end, receive, say, untidy_exam,
+  ask_all, ask_and_claim, connect, dribble, pipe_in, read_to_the_end, receive, say, untidy_exam,
 }
 
 test "the exam ends with the whole table, and no claim is heard after it" with scenarios {
@@ -19,6 +20,14 @@ test "the exam ends with the whole table, and no claim is heard after it" with s
         Your answers could have proved 4 more claims, such as: \{b, f} is a subgroup.
       bye: you earned 1 of 15 credits
       """
+  })
+}
+
+test "the ending begins by saying which group it was" with scenarios {
+  hidden = each(known_groups.all)
+  with_seed(hidden.seed, () => {
+    _ = receive("ann")
+    expect say("ann", "reveal").starts_with("  It was {hidden.title}.\n")
   })
 }
 
@@ -72,6 +81,20 @@ test "a student may think for half an hour, and is then shown the table" with sc
     wait(31m)
     expect receive("ann")
       == "  You were silent for too long.\n{d3_table}\nbye: you earned 0 of 15 credits\n"
+  })
+}
+
+test "a blank line breaks a silence, but only for the student who sent it" with scenarios {
+  with_d3(() => {
+    ask_all("ann", "bb")
+    ask_all("bo", "bb")
+    wait(15m)
+    expect write_bytes("ann", "\n", 1s).bytes().is_empty()
+    wait(16m)
+    expect say("ann", "ask f a") == "answer: [2] f*a = a (6 questions left)"
+    ending = receive("bo")
+    expect ending.starts_with("  You were silent for too long.\n")
+    expect ending.ends_with("\nbye: you earned 0 of 15 credits\n")
   })
 }
 

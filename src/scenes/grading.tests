@@ -55,6 +55,28 @@ test "a false claim gets a counterexample" with scenarios {
   })
 }
 
+test "a false order for the identity is refuted by its first power" with scenarios {
+  with_d3(() => {
+    ask_and_claim("ann", "")
+    expect say("ann", "order f 2") == """
+        f^1 = f.
+        f*f = f, so f is the identity.
+      false: it isn't true that f has order 2
+      """
+  })
+}
+
+test "a claim has to fit the group before its citations are looked up" with scenarios {
+  with_d3(() => {
+    ask_and_claim("ann", "bb fa")
+    expect say("ann", "identity p by 9") == "error: this group has no element p"
+    expect say("ann", "group Q8 by 9") == "error: name a group of this size, try groups"
+    expect say("ann", "identity a by 9") == "error: there is no answer 9 to cite"
+    expect say("ann", "identity f by 0") == "error: there is no answer 0 to cite"
+    expect say("ann", "status").contains("\n  You have 0 of 15 credits.\n")
+  })
+}
+
 test "a product among a subgroup's members isn't graded as its factors" with scenarios {
   with_d3(() => {
     _ = say("ann", "ask a a\nask d a\nask f a\nask b b\nclaim")

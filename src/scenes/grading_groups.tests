@@ -1,7 +1,7 @@
 // Claims about the whole group: whether it's abelian, and its name.
 import server/scenarios
 import ../main { with_d3, with_group }
-import ./students { ask_and_claim, receive, say }
+import ./students { ask_all, ask_and_claim, receive, say }
 
 test "abelian is proved once every pair is shown to commute" with scenarios {
   with_group("C4 x C2", () => {
@@ -53,6 +53,18 @@ test "a false nonabelian is told why the products that it's shown are enough" wi
   })
 }
 
+test "a false nonabelian is shown that the generators commute" with scenarios {
+  with_group("C2 x C2", () => {
+    ask_and_claim("ann", "")
+    expect say("ann", "nonabelian") == """
+        a*a = c, a*b = d, so every element is a product of a's and b's.
+        a*b = d, b*a = d, so a and b commute.
+        The order of those factors makes no difference, so every two elements commute.
+      false: it isn't true that the group is nonabelian
+      """
+  })
+}
+
 test "a name is graded only in claim mode, and only if it's listed at this size" with scenarios {
   with_group(each("D3", "C6"), () => {
     _ = receive("ann")
@@ -64,6 +76,14 @@ test "a name is graded only in claim mode, and only if it's listed at this size"
     for line in ["group Q8", "group C2 x C3", "group banana"] {
       expect say("ann", line) == "error: name a group of this size, try groups"
     }
+  })
+}
+
+test "before claim mode, only a name that's listed at no size is sent to groups" with scenarios {
+  with_d3(() => {
+    ask_all("ann", "bb fa")
+    expect say("ann", "group banana") == "error: name a group of this size, try groups"
+    expect say("ann", "group Q8") == "error: first type claim by itself, which ends your questions"
   })
 }
 

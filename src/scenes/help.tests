@@ -3,19 +3,28 @@ import server/scenarios
 import ../main { with_d3, with_group }
 import ./students { receive, say }
 
-test "help lists the commands that are about the whole group" with scenarios {
+test "help lists every command, and explains full marks" with scenarios {
   with_d3(() => {
-    reply = say("ann", "help")
-    for form in ["groups ", "group NAME by ", "abelian by ", "nonabelian by "] {
-      expect reply.contains("\n  {form}")
-    }
-  })
-}
-
-test "help explains status and full marks" with scenarios {
-  with_d3(() => {
-    reply = say("ann", "help")
-    expect reply.contains("\n  status ") and reply.contains(" full marks")
+    _ = receive("ann")
+    expect say("ann", "help") == """
+        ask X Y                      ask for the product X*Y
+        claim                        stop asking, and enter claim mode
+        identity X by 1 2 ...        claim that X is the identity, citing answers
+        order X N by 1 2 ...         claim that X has order N
+        subgroup X Y ... by 1 2 ...  claim that these elements form a subgroup
+        abelian by 1 2 ...           claim that the group is abelian
+        nonabelian by 1 2 ...        claim that the group is nonabelian
+        group NAME by 1 2 ...        claim that it's this one of the listed groups
+        status                       show your answers, credits and questions left
+        groups                       list the groups that can be hidden at this size
+        rules                        show how evidence is checked
+        help                         list the commands
+        reveal, or quit              see the table and your mark, and end the exam
+        Your mark is out of full marks, which is one credit for each true claim: the
+        identity, each order, each subgroup, abelian or nonabelian, and the name.
+        That would give the group away, so status leaves it out until claim mode.
+      ok: those are the commands
+      """
   })
 }
 

@@ -39,6 +39,19 @@ test "repeats and slips cost no question" with scenarios {
   })
 }
 
+test "a command with the wrong arguments is shown its form" with scenarios {
+  with_d3(() => {
+    _ = receive("ann")
+    expect say("ann", "ask") == "error: write it as ask X Y"
+    expect say("ann", "identity") == "error: write it as identity X by 1 2 ..."
+    expect say("ann", "order a") == "error: write it as order X N by 1 2 ..."
+    expect say("ann", "subgroup") == "error: write it as subgroup X Y ... by 1 2 ..."
+    expect say("ann", "abelian 1") == "error: write it as abelian by 1 2 ..."
+    expect say("ann", "nonabelian 1") == "error: write it as nonabelian by 1 2 ..."
+    expect say("ann", "group") == "error: write it as group NAME by 1 2 ..."
+  })
+}
+
 test "a line may have 1,024 bytes, whether it's the first or not" with scenarios {
   line_end = each("", "\r")
   with_d3(() => {
