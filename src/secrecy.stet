@@ -4,8 +4,8 @@
 import ./commands { Command }
 import ./exam { Exam }
 import ./replies
-import ./talk
 import ./truths
+import ./tutor
 
 // Whether two exams have gone the same way so far. Their tables may differ in any other product.
 spec fn look_alike(first: Exam, second: Exam) -> Bool {
@@ -45,8 +45,8 @@ pub fn reply_keeps_the_secret(edit first: Exam, edit second: Exam, line: [u8]) -
 
   command: Command? = commands.parse(line) catch _ { none }
   spec must_agree = look_alike(first, second) and not may_tell_apart(first, second, command)
-  first_reply = talk.respond(edit first, line)
-  second_reply = talk.respond(edit second, line)
+  first_reply = tutor.respond(edit first, line)
+  second_reply = tutor.respond(edit second, line)
   spec agree = first_reply == second_reply and look_alike(first, second)
 
   // Each kind of line is a case of its own.
