@@ -1,15 +1,8 @@
 // Reads a student's lines, and notices when no more will come. It never sees the exam.
-import net
-import tasks
 import server/listener
+import ./shutdown
 
 pub const max_line_size = 1024
-
-// How long lines are still read in a shutdown. The rest of its time is for the table to get past
-// the replies that the student has yet to read.
-const shutdown_grace = 1s
-
-const shutdown_began = tasks.Notify.new()
 
 // What ends an exam, apart from the student's own word.
 pub type Ending = shutdown | silence | end_of_input | end_in_mid_line
@@ -17,9 +10,9 @@ pub type Ending = shutdown | silence | end_of_input | end_in_mid_line
 pub type Input = line(List<u8>) | blank | too_long | end(Ending)
 
 // An exam begins with the first whole line.
-pub type Reader { pub readonly has_begun: Bool = false, shutdown_seen_at: MonotonicTime? = none }
+pub type Reader { pub readonly has_begun: Bool = false, grace: shutdown.Grace }
 
-pub fn Reader.new() -> Reader { Reader {} }
+pub fn Reader.new() -> Reader { Reader { grace: shutdown.Grace() } }
 
 // Fails if the connection is broken, or ends before its exam has begun.
 pub fn Reader.next(edit self, edit connection: listener.Connection) -> Input {
@@ -80,7 +73,7 @@ fn Reader.later_line(edit self, edit connection: listener.Connection) -> Input {
       connection.consumed == old connection.consumed + line
     }
 
-    if @is_out_of_time() { return :end(:shutdown) }
+    if @grace.has_run_out() { return :end(:shutdown) }
     (piece, rest) = connection.buffered().cut('\n')
     is_whole = rest is not none
     is_blank = is_blank and piece.trim().is_empty()
@@ -103,32 +96,14 @@ fn Reader.later_line(edit self, edit connection: listener.Connection) -> Input {
 
 fn wait_for_input(edit connection: listener.Connection) {
   connection.mark_idle()
-  waited =
-    connection.wait_for_input_or(shutdown_began, connection.idle_timeout, listener.is_draining)
+  waited = connection.wait_for_input_or(
+    shutdown.announcement, connection.idle_timeout, listener.is_draining,
+  )
   if waited is :timed_out { fail listener.EndReason.idle }
 
   // Unlike that wait, a read lets other connections run during a flood. In a shutdown, it fails
   // unless more input has already arrived.
   _ = connection.peek(1)
-}
-
-// The listener leaves waiting connections alone until the busy ones have finished. So without this,
-// one student who reads nothing would put off every table until the shutdown's last moments.
-pub fn announce_shutdown() {
-  _ = Signal.wait_for_term()
-  while not listener.is_draining() {
-    if tasks.sleep(1ms) is not :woke { return }
-  }
-
-  shutdown_began.wake_all()
-}
-
-fn Reader.is_out_of_time(edit self) -> Bool {
-  if not listener.is_draining() { return false }
-  now = Clock.monotonic()
-  seen_at = @shutdown_seen_at else now
-  @shutdown_seen_at = seen_at
-  now - seen_at >= shutdown_grace
 }
 
 fn classify(line: [u8]) -> Input {

@@ -7,8 +7,8 @@ import net
 import tasks
 import server/listener
 import ./collection { NamedGroup }
-import ./input
 import ./secrecy
+import ./shutdown
 import ./talk
 
 data Options is cli.Cli {
@@ -37,7 +37,7 @@ fn main() {
       talk.handle_connection(edit connection, choose_group(seed))
     },
     talk.send_goodbye,
-    background: input.announce_shutdown,
+    background: shutdown.announce,
   )
   if not has_listened { tasks.quit(1) }
 }

@@ -7,6 +7,7 @@ import ./delivery
 import ./exam { Exam }
 import ./input
 import ./replies
+import ./shutdown
 import ./tutor { respond }
 
 const line_too_long: Text = "error: a line may have at most {input.max_line_size} bytes"
@@ -17,14 +18,10 @@ const memory_per_exam = 256 << 10
 // How long a student may go without typing, or without reading. They need time to think.
 const max_pause = 30m
 
-// How long a canceled connection may take to send. That can come on top of the 3.4 s that a
-// shutdown gives connections, so it has to be short.
-const last_reply_timeout = 250ms
-
 pub const options: listener.Options = listener.Options {
   idle_timeout: max_pause,
   write_timeout: max_pause,
-  shutdown_timeout: 4s,
+  shutdown_timeout: shutdown.time_limit,
   files_per_connection: 0,
   memory_per_connection: memory_per_exam,
   limits: tasks.Limits { cpu: :per_slice(10s), memory: memory_per_exam },
@@ -134,14 +131,9 @@ fn send_line(edit connection: listener.Connection, text: Str) {
   connection.flush()
 }
 
-// A shutdown may cancel a connection that's waiting for a line, which would stop it from sending.
+// Sends an exam's ending, and keeps the connection until it has arrived.
 fn send_last(edit connection: listener.Connection, text: Str) {
-  if tasks.is_canceled() {
-    tasks.uncanceled(last_reply_timeout, () => send_line(edit connection, text))
-  } else {
-    send_line(edit connection, text)
-  }
-
+  shutdown.even_if_canceled(() => send_line(edit connection, text))
   connection.mark_idle()  // Or a canceled connection would be reset, as if its reply were partial.
   delivery.finish(connection.socket, max_pause)
 }
