@@ -44,7 +44,7 @@ pub fn deduce(size: GroupSize, cited: [Product]) -> Knowledge {
   claim every world: Group {
     if world.size == size and world.agrees_with(cited) { rules.is_complete(result, cited) }
   } by {
-    stuck_knowledge_is_closed(result, world)
+    stuck_knowledge_obeys_the_rules(result, world)
   }
 
   // And it finds nothing more, even if that would be true.
@@ -104,7 +104,7 @@ fn Knowledge.next_product(self, row: Element, column: Element) -> Product? {
   }
 
   claim every other: Knowledge {
-    if @is_part_of(other) and rules.is_closed(other) and result is some(product) {
+    if @is_part_of(other) and rules.obeys_product_rules(other) and result is some(product) {
       rules.has_product(other, product)
     }
   }

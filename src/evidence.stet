@@ -108,7 +108,9 @@ fn order_gap(known: Knowledge, element: Element, order: Order) -> Gap? {
 fn known_powers(known: Knowledge, element: Element, highest: Order) -> List<Element?> {
   claim result.size == highest + 1
   claim every world: Group {
-    if known.is_true_of(world) and world.has(element) { are_powers(result, world, element) }
+    if known.is_true_of(world) and world.has(element) {
+      are_true_by_exponent(result, world, element)
+    }
   }
 
   claim are_derived(result, known, element)
@@ -120,7 +122,7 @@ fn known_powers(known: Knowledge, element: Element, highest: Order) -> List<Elem
   while powers.size <= highest {
     invariant every world: Group {
       if known.is_true_of(world) and world.has(element) {
-        are_powers(powers, world, element) and miss_no_power(powers, known, element)
+        are_true_by_exponent(powers, world, element) and miss_no_power(powers, known, element)
       }
     }
 
@@ -144,7 +146,9 @@ fn known_powers(known: Knowledge, element: Element, highest: Order) -> List<Elem
 // Looks for two known powers whose exponents add up to the next one, and whose product is known.
 fn next_power(known: Knowledge, powers: [Element?]) -> Element? {
   claim every world: Group, element: Element {
-    if are_powers(powers, world, element) and known.is_true_of(world) and world.has(element) {
+    if are_true_by_exponent(powers, world, element)
+        and known.is_true_of(world)
+        and world.has(element) {
       result is none or result == power(world, element, powers.size)
     }
   }

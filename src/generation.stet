@@ -6,18 +6,23 @@ import ./structure
 // values of earlier steps.
 pub data Generation { generators: List<Element>, steps: List<Product> }
 
-pub type Subset = [Bool; max_size]
+// A subset, which has x if the flag at x is true.
+pub type MemberFlags = [Bool; max_size]
 
 // Whether a subset has the generators, and all that the steps make from its members.
-pub spec fn is_closed(subset: Subset, generators: [Element], steps: [Product]) -> Bool {
+pub spec fn has_all_generated(
+  subset: MemberFlags,
+  generators: [Element],
+  steps: [Product],
+) -> Bool {
   (every generator in generators { subset[generator] }) and every step in steps {
     if subset[step.left] and subset[step.right] { subset[step.value] }
   }
 }
 
 pub spec fn Generation.reaches_all(self, size: GroupSize) -> Bool {
-  every subset: Subset {
-    if is_closed(subset, @generators, @steps) {
+  every subset: MemberFlags {
+    if has_all_generated(subset, @generators, @steps) {
       every x in 0..size { subset[x] }
     }
   }
@@ -32,7 +37,9 @@ pub fn generate(world: Group) -> Generation {
 
   orders = structure.orders(world)
   elements = List.filled_by(world.size, element => Element(element))
-  var generators = List<Element>(), steps = List<Product>(), reached: Subset = [false; max_size]
+  var generators = List<Element>()
+  var steps = List<Product>()
+  var reached: MemberFlags = [false; max_size]
   by_order = elements.sorted_by(element => -orders[element])
   for at, element in by_order {
     invariant world.agrees_with(steps)
@@ -54,13 +61,13 @@ pub fn generate(world: Group) -> Generation {
   Generation { generators, steps }
 }
 
-spec fn is_made_from(reached: Subset, generators: [Element], steps: [Product]) -> Bool {
-  every subset: Subset, x: Element {
-    if is_closed(subset, generators, steps) and reached[x] { subset[x] }
+spec fn is_made_from(reached: MemberFlags, generators: [Element], steps: [Product]) -> Bool {
+  every subset: MemberFlags, x: Element {
+    if has_all_generated(subset, generators, steps) and reached[x] { subset[x] }
   }
 }
 
-fn product_outside(world: Group, reached: Subset) -> Product? {
+fn product_outside(world: Group, reached: MemberFlags) -> Product? {
   claim if result is some(step) {
     world.confirms(step) and reached[step.left] and reached[step.right] and not reached[step.value]
   }

@@ -16,10 +16,10 @@ pub spec fn follows(size: Int, cited: [Product], claimed: Statement) -> Bool {
 
 // Whether the knowledge has the cited products, and everything that rules 1 to 3 lead to.
 pub spec fn is_complete(known: Knowledge, cited: [Product]) -> Bool {
-  has_products(known, cited) and is_closed(known)
+  has_products(known, cited) and obeys_product_rules(known)
 }
 
-pub spec fn is_closed(known: Knowledge) -> Bool {
+pub spec fn obeys_product_rules(known: Knowledge) -> Bool {
   obeys_cancellation(known) and obeys_inverses(known) and obeys_associativity(known)
 }
 

@@ -64,12 +64,12 @@ pub spec fn has_order(world: Group, element: Element, order: Int) -> Bool {
 }
 
 pub spec fn is_subgroup(world: Group, members: Set<Element>) -> Bool {
-  members.has(world.identity) and is_closed(world, members) and every x in members {
+  members.has(world.identity) and has_own_products(world, members) and every x in members {
     any y in members { world.times(x, y) == world.identity }
   }
 }
 
-pub spec fn is_closed(world: Group, members: Set<Element>) -> Bool {
+pub spec fn has_own_products(world: Group, members: Set<Element>) -> Bool {
   every x in members, y in members { members.has(world.times(x, y)) }
 }
 

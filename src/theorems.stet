@@ -1,6 +1,6 @@
 // The facts of group theory that the grading relies on.
 import ./group { Element, Group }
-import ./statement { Members, has_order, is_closed, is_subgroup, power }
+import ./statement { Members, has_order, has_own_products, is_subgroup, power }
 
 // An element that leaves any one element unchanged is the identity.
 pub proof fn cancellation(world: Group, x: Element, y: Element) {
@@ -36,7 +36,7 @@ proof fn rows_have_no_repeats(world: Group, x: Element, y: Element, z: Element) 
 // Multiplying a closed set by one of its members only rearranges it.
 proof fn reaches_every_member(world: Group, members: Members, x: Element, target: Element) {
   require every member in members { world.has(member) }
-  require is_closed(world, members), members.has(x), members.has(target)
+  require has_own_products(world, members), members.has(x), members.has(target)
   claim any y in members { world.times(x, y) == target }
 
   prove every y in members, z in members {
@@ -51,7 +51,7 @@ proof fn reaches_every_member(world: Group, members: Members, x: Element, target
 // The finite subgroup test.
 pub proof fn closed_sets_are_subgroups(world: Group, members: Members) {
   require every member in members { world.has(member) }
-  require is_closed(world, members)
+  require has_own_products(world, members)
   claim is_subgroup(world, members)
 
   // Some member leaves the first one unchanged, so it is the identity.

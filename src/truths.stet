@@ -117,7 +117,7 @@ fn subgroups(world: Group) -> List<Statement> {
       }
     }
 
-    is_subgroup = includes(subset, world.identity) and is_closed(world, subset)
+    is_subgroup = includes(subset, world.identity) and includes_own_products(world, subset)
     prove every other: Members {
       if bits_of(other) == subset and is_true(:subgroup(other), world) { is_subgroup }
     } by {
@@ -139,7 +139,7 @@ fn subgroups(world: Group) -> List<Statement> {
   found
 }
 
-fn members_of(world: Group, subset: Subset) -> Set<Element> {
+fn members_of(world: Group, subset: SubsetBits) -> Set<Element> {
   proved require subset < (1 << world.size)
   claim every x: Element { result.has(x) == includes(subset, x) }
   claim every x in result { world.has(x) }
@@ -148,7 +148,7 @@ fn members_of(world: Group, subset: Subset) -> Set<Element> {
   Set.of(elements.filter(element => includes(subset, element)))
 }
 
-fn is_closed(world: Group, subset: Subset) -> Bool {
+fn includes_own_products(world: Group, subset: SubsetBits) -> Bool {
   claim result == every x in 0..world.size, y in 0..world.size {
     if includes(subset, x) and includes(subset, y) { includes(subset, world.times(x, y)) }
   }
@@ -164,6 +164,6 @@ fn is_closed(world: Group, subset: Subset) -> Bool {
 }
 
 // A subset has a bit for each element.
-type Subset = Int where 0 <= it < (1 << group.max_size)
+type SubsetBits = Int where 0 <= it < (1 << group.max_size)
 
-fn includes(subset: Subset, element: Element) -> Bool { ((subset >> element) & 1) == 1 }
+fn includes(subset: SubsetBits, element: Element) -> Bool { ((subset >> element) & 1) == 1 }

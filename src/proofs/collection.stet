@@ -31,19 +31,20 @@ fn tell_apart() -> Bool {
         if actual.position == i and named.position < j { is_told_apart(actual, named) }
       }
 
-      if not has_surplus(Candidate { position: i }, Candidate { position: j }) { return false }
+      if are_confusable(Candidate { position: i }, Candidate { position: j }) { return false }
     }
   }
 
   true
 }
 
-fn has_surplus(actual: Candidate, named: Candidate) -> Bool {
-  claim if result { is_told_apart(actual, named) }
+// Whether counting orders would let the actual group pass for a different one of its size.
+fn are_confusable(actual: Candidate, named: Candidate) -> Bool {
+  claim result or is_told_apart(actual, named)
 
-  actual == named
-    or actual.size() != named.size()
-    or structure.surplus_order(structure.orders(actual.group()), named.group()) is not none
+  actual != named
+    and actual.size() == named.size()
+    and structure.surplus_order(structure.orders(actual.group()), named.group()) is none
 }
 
 spec fn is_told_apart(actual: Candidate, named: Candidate) -> Bool {

@@ -54,12 +54,12 @@ proof fn commuting_spreads(known: Knowledge, shown: Pairs, generated: Generation
 
   // What commutes with a generator includes all the generators, and so all the elements.
   prove every x in generated.generators {
-    generation.is_closed(shown[x], generated.generators, generated.steps)
+    generation.has_all_generated(shown[x], generated.generators, generated.steps)
   }
 
   // So the same goes for what commutes with any element.
   prove every x in 0..known.size {
-    generation.is_closed(shown[x], generated.generators, generated.steps)
+    generation.has_all_generated(shown[x], generated.generators, generated.steps)
   }
 }
 

@@ -46,7 +46,7 @@ spec fn Knowledge.can_move_brackets(self, left: Element, right: Element) -> Bool
 
 // Being stuck shows that each product that a rule gives is known. Its value is then the rule's,
 // since both are true.
-proof fn stuck_knowledge_is_closed(known: Knowledge, world: Group) {
+proof fn stuck_knowledge_obeys_the_rules(known: Knowledge, world: Group) {
   require known.is_true_of(world), known.has_spotted_identity(), known.is_stuck()
   claim rules.obeys_cancellation(known)
   claim rules.obeys_inverses(known)
@@ -114,5 +114,5 @@ pub proof fn whole_table_is_complete(world: Group, cited: [Product]) {
   require world.agrees_with(cited)
   claim whole_table(world).is_true_of(world) and rules.is_complete(whole_table(world), cited)
 
-  stuck_knowledge_is_closed(whole_table(world), world)
+  stuck_knowledge_obeys_the_rules(whole_table(world), world)
 }

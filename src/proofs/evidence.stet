@@ -12,7 +12,8 @@ proof fn known_closure_is_enough(known: Knowledge, members: Members) {
   }
 }
 
-spec fn are_powers(powers: [Element?], world: Group, element: Element) -> Bool {
+// Whether the entry at each n, counting from 0, is x^n if it's known.
+spec fn are_true_by_exponent(powers: [Element?], world: Group, element: Element) -> Bool {
   every exponent, value in powers { value is none or value == power(world, element, exponent) }
 }
 

@@ -10,13 +10,13 @@ proof fn counting_is_enough(credited: [Statement], all: [Statement], world: Grou
   if has_every_truth(credited, world) { pigeonhole(all, claimed => claimed, credited) }
 }
 
-spec fn bits_of(members: Set<Element>) -> Subset {
+spec fn bits_of(members: Set<Element>) -> SubsetBits {
   opaque
 
   bits_below(members, group.max_size)
 }
 
-spec fn bits_below(members: Set<Element>, limit: Int) -> Subset {
+spec fn bits_below(members: Set<Element>, limit: Int) -> SubsetBits {
   require 0 <= limit <= group.max_size
   decreases limit
 
@@ -25,10 +25,12 @@ spec fn bits_below(members: Set<Element>, limit: Int) -> Subset {
   if members.has(limit - 1) { with_bit(lower, limit - 1) } else { lower }
 }
 
-spec fn with_bit(subset: Subset, element: Element) -> Subset {
+spec fn with_bit(subset: SubsetBits, element: Element) -> SubsetBits {
   opaque
 
-  claim every x in 0..12 { includes(result, x) == (x == element or includes(subset, x)) }
+  claim every x in 0..group.max_size {
+    includes(result, x) == (x == element or includes(subset, x))
+  }
 
   subset | (1 << element)
 }
@@ -37,12 +39,12 @@ proof fn bits_are_members(members: Set<Element>) {
   claim every x: Element { includes(bits_of(members), x) == members.has(x) }
 }
 
-proof fn same_bits_same_subset(first: Subset, second: Subset) {
-  require every x in 0..12 { includes(first, x) == includes(second, x) }
+proof fn same_bits_same_subset(first: SubsetBits, second: SubsetBits) {
+  require every x in 0..group.max_size { includes(first, x) == includes(second, x) }
   claim first == second by bits
 }
 
-proof fn bits_are_unique(members: Set<Element>, subset: Subset) {
+proof fn bits_are_unique(members: Set<Element>, subset: SubsetBits) {
   require every x: Element { members.has(x) == includes(subset, x) }
   claim bits_of(members) == subset
 
