@@ -12,7 +12,7 @@ pub type Command =
   | groups
   | rules
   | help
-  | finish
+  | reveal
 
 pub type SyntaxError =
   | unknown_command
@@ -43,7 +43,7 @@ pub fn parse(line: [u8]) -> Command fails SyntaxError {
     ["groups"] => :groups
     ["rules"] => :rules
     ["help"] => :help
-    ["reveal"] | ["quit"] => :finish
+    ["reveal"] | ["quit"] => :reveal
     else => parse_defense(words)
   }
 }

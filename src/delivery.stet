@@ -6,7 +6,7 @@ import server/listener
 
 // Ends the output, and waits until the student's machine has all of it, or has taken none of it for
 // `max_pause`. In a shutdown, the waiting is left to the listener.
-pub fn finish(socket: net.Conn, max_pause: Duration) fails nothing {
+pub fn end_output_and_wait(socket: net.Conn, max_pause: Duration) fails nothing {
   // It adds nothing to what the student is sent.
   claim never uses network except [Net.shutdown, Net.unacked_bytes, Net.peek, Net.read]
 

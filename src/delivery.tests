@@ -15,9 +15,9 @@ fn backed_up() -> (net.Conn, net.Conn) {
   (student, socket)
 }
 
-fn minutes_to_finish(socket: net.Conn) -> Int {
+fn minutes_waited(socket: net.Conn) -> Int {
   started = Clock.monotonic()
-  finish(socket, 30m)
+  end_output_and_wait(socket, 30m)
   (Clock.monotonic() - started).seconds() / 60
 }
 
@@ -33,7 +33,7 @@ test "a connection stays open for as long as the student keeps coming back to re
   (student, socket) = backed_up()
   if each(false, true) { Net.shutdown(student) }
   (minutes, _) = tasks.all(
-    () => minutes_to_finish(socket),
+    () => minutes_waited(socket),
     () => {
       for _ in 0..3 { read_after(student, 29m, 10_000) }
     },
@@ -45,14 +45,14 @@ test "a connection stays open for as long as the student keeps coming back to re
 test "a student who never reads is given up on" with scenarios {
   (student, socket) = backed_up()
   if each(false, true) { Net.shutdown(student) }
-  expect minutes_to_finish(socket) == 30
+  expect minutes_waited(socket) == 30
 }
 
 test "a student who has gone isn't waited for" with scenarios {
   (student, socket) = backed_up()
   if each(false, true) { Net.shutdown(student) }
   (minutes, _) = tasks.all(
-    () => minutes_to_finish(socket),
+    () => minutes_waited(socket),
     () => {
       _ = tasks.sleep(5m)
       net.reset(student)
@@ -65,7 +65,7 @@ test "a student who has gone isn't waited for" with scenarios {
 test "a student may send any amount before reading" with scenarios {
   (student, socket) = backed_up()
   (minutes, _) = tasks.all(
-    () => minutes_to_finish(socket),
+    () => minutes_waited(socket),
     () => {
       student.add("help\n".repeat(100_000))
       read_after(student, 0s, 60_000)

@@ -1,5 +1,5 @@
 // The words that the server sends. A reply ends with its only unindented line, which begins with a
-// status word and a colon, so that a program can follow the conversation too.
+// keyword and a colon, so that a program can follow the conversation too.
 import ./collection { Candidate }
 import ./commands { SyntaxError }
 import ./counterexample { Counterexample }
@@ -248,6 +248,6 @@ fn equation(product: Product) -> Text {
   "{name(product.left)}*{name(product.right)} = {name(product.value)}"
 }
 
-fn reply<Line: Shown>(details: [Line], status: Str) -> Text {
-  details.map(line => "  {line}\n").join("") + status
+fn reply<Line: Shown>(details: [Line], last_line: Str) -> Text {
+  details.map(line => "  {line}\n").join("") + last_line
 }

@@ -51,7 +51,7 @@ pub fn reply_keeps_the_secret(edit first: Exam, edit second: Exam, line: [u8]) -
 
   // Each kind of line is a case of its own.
   prove if must_agree and command is none { agree }
-  prove if must_agree and command is some(:help | :rules | :finish | :enter_claim_mode) { agree }
+  prove if must_agree and command is some(:help | :rules | :reveal | :enter_claim_mode) { agree }
   prove if must_agree and command is some(:groups) { agree }
   prove if must_agree and command is some(:status) { agree }
   prove if must_agree and command is some(:defend(_, _)) { look_alike(first, second) }

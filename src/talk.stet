@@ -50,7 +50,7 @@ pub fn handle_connection(edit connection: listener.Connection, hidden: NamedGrou
   }
 
   claim before replies.farewell(results, title) {
-    (last respond returned :finish or last input.Reader.next returned :end(_))
+    (last respond returned :end_exam or last input.Reader.next returned :end(_))
       and results.revealed == hidden.group
       and title == hidden.title
   }
@@ -87,7 +87,7 @@ pub fn handle_connection(edit connection: listener.Connection, hidden: NamedGrou
 
   claim never uses network except [
     send_line,
-    delivery.finish,
+    delivery.end_output_and_wait,
     listener.Connection.read_line,
     listener.Connection.skip_line,
     listener.Connection.peek,
@@ -106,7 +106,7 @@ pub fn handle_connection(edit connection: listener.Connection, hidden: NamedGrou
       :too_long => send_line(edit connection, line_too_long)
       :line(line) => match respond(edit sitting, line) {
         :reply(text) => send_line(edit connection, text)
-        :finish =>
+        :end_exam =>
           return send_last(edit connection, replies.farewell(sitting.finish(), hidden.title))
       }
       :end(ending) => {
@@ -118,7 +118,7 @@ pub fn handle_connection(edit connection: listener.Connection, hidden: NamedGrou
 }
 
 spec fn is_over() -> Bool {
-  respond returned :finish or input.Reader.next returned :end(_)
+  respond returned :end_exam or input.Reader.next returned :end(_)
 }
 
 spec fn has_sent_a_whole_line() -> Bool {
@@ -135,7 +135,7 @@ fn send_line(edit connection: listener.Connection, text: Str) {
 fn send_last(edit connection: listener.Connection, text: Str) {
   shutdown.even_if_canceled(() => send_line(edit connection, text))
   connection.mark_idle()  // Or a canceled connection would be reset, as if its reply were partial.
-  delivery.finish(connection.socket, max_pause)
+  delivery.end_output_and_wait(connection.socket, max_pause)
 }
 
 // The listener calls this whenever a connection ends, unless handle_connection returned normally.

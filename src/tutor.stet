@@ -4,7 +4,7 @@ import ./exam { Exam }
 import ./replies
 
 // What the connection does after a line.
-pub type Next = reply(Text) | finish
+pub type Next = reply(Text) | end_exam
 
 // Runs one line against the exam.
 pub fn respond(edit sitting: Exam, line: [u8]) -> Next fails nothing uses nothing {
@@ -12,7 +12,7 @@ pub fn respond(edit sitting: Exam, line: [u8]) -> Next fails nothing uses nothin
   claim never panics
   claim terminates
   claim sitting.table() == old sitting.table()
-  claim (result is :finish) == (commands.parse(line) returns :finish)
+  claim (result is :end_exam) == (commands.parse(line) returns :reveal)
 
   // Questions are spent, and credits are earned, only on the student's own word.
   claim sitting.questions_left() == old sitting.questions_left()
@@ -73,6 +73,6 @@ fn run_command(edit sitting: Exam, command: commands.Command) -> Next {
     :groups => :reply(replies.groups(sitting.group_size()))
     :rules => :reply(replies.rules())
     :help => :reply(replies.help)
-    :finish => :finish
+    :reveal => :end_exam
   }
 }

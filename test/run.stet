@@ -23,10 +23,10 @@ fn read_reply(edit connection: listener.Connection) -> List<Text> {
   }
 }
 
-fn say(edit connection: listener.Connection, line: Str, status: Str) -> List<Text> {
+fn say(edit connection: listener.Connection, line: Str, opening: Str) -> List<Text> {
   connection.send("{line}\n")
   reply = read_reply(edit connection)
-  if not reply[reply.size - 1].starts_with(status) { panic("{line} got {reply}") }
+  if not reply[reply.size - 1].starts_with(opening) { panic("{line} got {reply}") }
   reply
 }
 
