@@ -1,5 +1,5 @@
-// The words that the server sends. A reply ends with its only unindented line, which begins with a
-// keyword and a colon, so that a program can follow the conversation too.
+// All the words that a student is sent. A reply ends with its only unindented line, which begins
+// with a keyword and a colon, so that a program can follow the conversation too.
 import ./collection { Candidate }
 import ./commands { SyntaxError }
 import ./counterexample { Counterexample }
@@ -35,6 +35,15 @@ pub const help = """
   """
 
 pub const claim_mode = "ok: in claim mode, make your claims, or type help"
+
+// These are for a connection whose exam hasn't begun.
+pub const goodbye_when_full = "bye: the server is full"
+pub const goodbye_after_silence = "bye: you were silent for too long"
+pub const goodbye_at_shutdown = "bye: the server is shutting down"
+
+pub const line_too_long: Text = "error: a line may have at most {input.max_line_size} bytes"
+
+const line_not_ended = "error: your last line had no newline, so it wasn't run"
 
 const not_listed = "error: name a group of this size, try groups"
 
@@ -194,19 +203,19 @@ pub fn farewell(results: Report, title: Str) -> Text {
   reply(lines, "bye: you earned {mark(results.credited.size, full_marks)}")
 }
 
-// Says why an exam is over, in front of the reply that `reveal` would have got.
-pub fn with_notice(ending: Ending, last_reply: Str) -> Text {
-  claim result.ends_with(last_reply)
+// All that's sent when an exam ends without the student's word. It's the reply that `reveal` would
+// have got, with a notice in front. A line that was cut short first gets an error of its own.
+pub fn interruption(ending: Ending, reply_to_reveal: Str) -> Text {
+  claim result.ends_with(reply_to_reveal)
 
-  notice = match ending {
-    :shutdown => "  The server is shutting down.\n"
-    :silence => "  You were silent for too long.\n"
-    :end_of_input => "  Your input ended.\n"
-    :end_in_mid_line =>
-      "error: your last line had no newline, so it wasn't run\n  Your input ended.\n"
-  }
+  last_reply = indented(notice(ending)) + reply_to_reveal
+  if ending is :end_in_mid_line { "{line_not_ended}\n" + last_reply } else { last_reply }
+}
 
-  notice + last_reply
+table notice(ending: Ending) -> Str {
+  :shutdown                         => "The server is shutting down."
+  :silence                          => "You were silent for too long."
+  :end_of_input or :end_in_mid_line => "Your input ended."
 }
 
 fn multiplication_table(revealed: Group) -> List<Text> {
@@ -249,5 +258,7 @@ fn equation(product: Product) -> Text {
 }
 
 fn reply<Line: Shown>(details: [Line], last_line: Str) -> Text {
-  details.map(line => "  {line}\n").join("") + last_line
+  details.map(line => indented(line)).join("") + last_line
 }
+
+fn indented<Line: Shown>(line: Line) -> Text { "  {line}\n" }

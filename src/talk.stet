@@ -10,8 +10,6 @@ import ./replies
 import ./shutdown
 import ./tutor { respond }
 
-const line_too_long: Text = "error: a line may have at most {input.max_line_size} bytes"
-
 // About twice what an exam holds at most, which is when its longest lines arrive many at a time.
 const memory_per_exam = 256 << 10
 
@@ -42,11 +40,11 @@ pub fn handle_connection(edit connection: listener.Connection, hidden: NamedGrou
 
   // The student is sent only what secrecy.stet covers, until the exam ends.
   claim before send_line(_, text) {
-    text == line_too_long
+    text == replies.line_too_long
       or (last replies.greeting returned greeting and text == greeting)
       or (last respond returned :reply(reply) and text == reply)
       or (last replies.farewell returned farewell and text == farewell)
-      or (last replies.with_notice returned ending and text == ending)
+      or (last replies.interruption returned ending and text == ending)
   }
 
   claim before replies.farewell(results, title) {
@@ -55,7 +53,7 @@ pub fn handle_connection(edit connection: listener.Connection, hidden: NamedGrou
       and title == hidden.title
   }
 
-  claim before replies.with_notice(ending, farewell) {
+  claim before replies.interruption(ending, farewell) {
     last input.Reader.next returned :end(found)
       and ending == found
       and last replies.farewell returned worded
@@ -103,7 +101,7 @@ pub fn handle_connection(edit connection: listener.Connection, hidden: NamedGrou
 
     match reader.next(edit connection) {
       :blank => {}
-      :too_long => send_line(edit connection, line_too_long)
+      :too_long => send_line(edit connection, replies.line_too_long)
       :line(line) => match respond(edit sitting, line) {
         :reply(text) => send_line(edit connection, text)
         :end_exam =>
@@ -111,7 +109,7 @@ pub fn handle_connection(edit connection: listener.Connection, hidden: NamedGrou
       }
       :end(ending) => {
         farewell = replies.farewell(sitting.finish(), hidden.title)
-        return send_last(edit connection, replies.with_notice(ending, farewell))
+        return send_last(edit connection, replies.interruption(ending, farewell))
       }
     }
   }
@@ -142,9 +140,9 @@ fn send_last(edit connection: listener.Connection, text: Str) {
 // So these goodbyes are for a connection whose exam hasn't begun.
 pub fn send_goodbye(socket: net.Conn, reason: listener.EndReason) {
   match reason {
-    :full => _ = Net.write(socket, "bye: the server is full\n")
-    :idle => _ = Net.write(socket, "bye: you were silent for too long\n")
-    :draining => _ = Net.write(socket, "bye: the server is shutting down\n")
+    :full => _ = Net.write(socket, "{replies.goodbye_when_full}\n")
+    :idle => _ = Net.write(socket, "{replies.goodbye_after_silence}\n")
+    :draining => _ = Net.write(socket, "{replies.goodbye_at_shutdown}\n")
     :too_long | :stopped(_) | :closed | :aborted => {}
   }
 }
