@@ -20,7 +20,10 @@ pub type SyntaxError =
   | not_an_order
   | not_a_group
   | not_a_citation
-  | usage(form: Text)
+  | usage(Verb)
+
+// The first word of a command that takes arguments.
+pub type Verb = ask | identity | order | subgroup | abelian | nonabelian | group
 
 const separators = ascii_set(" \t\r,")
 
@@ -36,7 +39,7 @@ pub fn parse(line: [u8]) -> Command fails SyntaxError {
   match words {
     ["ask", left, right] | ["ask", left, "*", right] =>
       :ask(parse_element(left), parse_element(right))
-    ["ask", ..] => fail SyntaxError.usage("ask X Y")
+    ["ask", ..] => fail SyntaxError.usage(:ask)
     ["claim"] => :enter_claim_mode
     ["claim", ..] => parse_defense(words[1..])
     ["status"] => :status
@@ -56,18 +59,18 @@ fn parse_defense(words: [Str]) -> Command {
 fn parse_statement(words: [Str]) -> Statement {
   match words {
     ["identity", element] => :identity(parse_element(element))
-    ["identity", ..] => fail SyntaxError.usage("identity X by 1 2 ...")
+    ["identity", ..] => fail SyntaxError.usage(:identity)
     ["order", element, order] => :order(parse_element(element), parse_order(order))
-    ["order", ..] => fail SyntaxError.usage("order X N by 1 2 ...")
+    ["order", ..] => fail SyntaxError.usage(:order)
     ["subgroup", ..] => {
       members = Set.of(without_outer_brackets(words[1..]).map(word => parse_element(word)))
-      :subgroup(Members.of(members) else fail SyntaxError.usage("subgroup X Y ... by 1 2 ..."))
+      :subgroup(Members.of(members) else fail SyntaxError.usage(:subgroup))
     }
     ["abelian"] => :abelian
-    ["abelian", ..] => fail SyntaxError.usage("abelian by 1 2 ...")
+    ["abelian", ..] => fail SyntaxError.usage(:abelian)
     ["nonabelian"] => :nonabelian
-    ["nonabelian", ..] => fail SyntaxError.usage("nonabelian by 1 2 ...")
-    ["group"] => fail SyntaxError.usage("group NAME by 1 2 ...")
+    ["nonabelian", ..] => fail SyntaxError.usage(:nonabelian)
+    ["group"] => fail SyntaxError.usage(:group)
     ["group", ..] => :group(parse_group(words[1..].join(" ")))
     else => fail SyntaxError.unknown_command
   }

@@ -9,7 +9,7 @@ test "a question may be written in several ways" {
 }
 
 test "a malformed question is refused" {
-  expect parse(each("ask", "ask a", "ask a b c")) fails :usage("ask X Y")
+  expect parse(each("ask", "ask a", "ask a b c")) fails :usage(:ask)
   expect parse(each("ask a e", "ask ab c", "ask 1 2", "ask é a")) fails :not_a_name
 }
 
@@ -29,7 +29,7 @@ test "a set or its citations may be put in either kind of bracket, with or witho
 }
 
 test "a mark that's out of place is refused" {
-  expect parse(each("ask [a, b]", "ask a*b*", `ask a{b}`)) fails :usage("ask X Y")
+  expect parse(each("ask [a, b]", "ask a*b*", `ask a{b}`)) fails :usage(:ask)
   expect parse("subgroup {each(`a*b`, `a{b}`, `{a}{b}`, `{a, [b, c]}`, `{a, b`)}") fails :not_a_name
   expect parse("identity a by 1*2") fails :not_a_citation
   expect parse(each("claim *", `claim {}`)) fails :unknown_command
@@ -87,7 +87,7 @@ test "any other name for a group is refused" {
   expect parse("group {each(malformed)}") fails :not_a_group
 }
 
-expect parse(each("group", "group by 1")) fails :usage("group NAME by 1 2 ...")
+expect parse(each("group", "group by 1")) fails :usage(:group)
 expect parse("*") fails :unknown_command
 expect parse("hello") fails :unknown_command
 expect parse([0xff, 0]) fails :unknown_command

@@ -1,7 +1,7 @@
 // All the words that a student is sent. A reply ends with its only unindented line, which begins
 // with a keyword and a colon, so that a program can follow the conversation too.
 import ./collection { Candidate }
-import ./commands { SyntaxError }
+import ./commands { SyntaxError, Verb }
 import ./counterexample { Counterexample }
 import ./evidence { Gap }
 import ./exam { Answer, Exam, Refusal, Standing, Verdict }
@@ -14,25 +14,39 @@ import ./statement { Statement }
 import ./structure { Powers }
 import ./truths
 
-pub const help = """
-    ask X Y                      ask for the product X*Y
-    claim                        stop asking, and enter claim mode
-    identity X by 1 2 ...        claim that X is the identity, citing answers
-    order X N by 1 2 ...         claim that X has order N
-    subgroup X Y ... by 1 2 ...  claim that these elements form a subgroup
-    abelian by 1 2 ...           claim that the group is abelian
-    nonabelian by 1 2 ...        claim that the group is nonabelian
-    group NAME by 1 2 ...        claim that it's this one of the listed groups
-    status                       show your answers, credits and questions left
-    groups                       list the groups that can be hidden at this size
-    rules                        show how evidence is checked
-    help                         list the commands
-    reveal, or quit              see the table and your mark, and end the exam
-    Your mark is out of full marks, which is one credit for each true claim: the
-    identity, each order, each subgroup, abelian or nonabelian, and the name.
-    That would give the group away, so status leaves it out until claim mode.
-  ok: those are the commands
-  """
+pub const help: Text = reply(
+  [
+    help_line(form(:ask), "ask for the product X*Y"),
+    help_line("claim", "stop asking, and enter claim mode"),
+    help_line(form(:identity), "claim that X is the identity, citing answers"),
+    help_line(form(:order), "claim that X has order N"),
+    help_line(form(:subgroup), "claim that these elements form a subgroup"),
+    help_line(form(:abelian), "claim that the group is abelian"),
+    help_line(form(:nonabelian), "claim that the group is nonabelian"),
+    help_line(form(:group), "claim that it's this one of the listed groups"),
+    help_line("status", "show your answers, credits and questions left"),
+    help_line("groups", "list the groups that can be hidden at this size"),
+    help_line("rules", "show how evidence is checked"),
+    help_line("help", "list the commands"),
+    help_line("reveal, or quit", "see the table and your mark, and end the exam"),
+    "Your mark is out of full marks, which is one credit for each true claim: the",
+    "identity, each order, each subgroup, abelian or nonabelian, and the name.",
+    "That would give the group away, so status leaves it out until claim mode.",
+  ],
+  "ok: those are the commands",
+)
+
+fn help_line(written: Str, purpose: Str) -> Text { "{written.pad_end(27)}  {purpose}" }
+
+table form(verb: Verb) -> Str {
+  :ask        => "ask X Y"
+  :identity   => "identity X by 1 2 ..."
+  :order      => "order X N by 1 2 ..."
+  :subgroup   => "subgroup X Y ... by 1 2 ..."
+  :abelian    => "abelian by 1 2 ..."
+  :nonabelian => "nonabelian by 1 2 ..."
+  :group      => "group NAME by 1 2 ..."
+}
 
 pub const claim_mode = "ok: in claim mode, make your claims, or type help"
 
@@ -249,7 +263,7 @@ pub fn syntax_error(error: SyntaxError) -> Text {
     :not_an_order => "error: an order is a whole number from 1 to {Int.max_value()}"
     :not_a_group => not_listed
     :not_a_citation => "error: cite each answer by its number"
-    :usage(form) => "error: write it as {form}"
+    :usage(verb) => "error: write it as {form(verb)}"
   }
 }
 
