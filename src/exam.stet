@@ -6,7 +6,7 @@ import ./evidence { Gap }
 import ./group { Element, Group, Product }
 import ./report { Report }
 import ./rules
-import ./statement { Statement, is_isomorphic }
+import ./statement { Misfit, Statement, is_isomorphic }
 import ./truths
 
 // An exam is unique, so that nobody can get extra answers out of a copy.
@@ -42,12 +42,7 @@ spec fn is_forced(claimed: Statement, size: Int, products: [Product]) -> Bool {
 }
 
 // Why a request was turned down. A refusal leaves the exam as it was.
-pub type Refusal =
-  | no_such_element(Element)
-  | wrong_size
-  | questions_are_over
-  | still_asking
-  | no_such_answer(Int)
+pub type Refusal = misfit(Misfit) | questions_are_over | still_asking | no_such_answer(Int)
 
 // An answer is cited by its number, which counts from 1.
 pub data Answer { number: Int, product: Product }
@@ -129,8 +124,8 @@ pub fn Exam.ask(edit self, left: Element, right: Element) -> Answer fails Refusa
   }
 
   if @is_in_claim_mode() { fail Refusal.questions_are_over }
-  if not @hidden.has(left) { fail Refusal.no_such_element(left) }
-  if not @hidden.has(right) { fail Refusal.no_such_element(right) }
+  if not @hidden.has(left) { fail Refusal.misfit(:no_such_element(left)) }
+  if not @hidden.has(right) { fail Refusal.misfit(:no_such_element(right)) }
 
   product = @hidden.product(left, right)
   if @answers.find(product) is some(index) { return Answer { number: index + 1, product } }
@@ -146,12 +141,14 @@ pub fn Exam.enter_claim_mode(edit self) {
   @has_stopped_asking = true
 }
 
+// Whether each citation is the number of an answer that has been given.
+pub spec fn Exam.can_cite(self, citations: [Int]) -> Bool {
+  citations.all(n => 1 <= n <= @answers.size)
+}
+
 // Grades a statement, which the student defends with the numbers of earlier answers.
 pub fn Exam.defend(edit self, claimed: Statement, citations: [Int]) -> Verdict fails Refusal {
-  claim succeeds
-    == (@is_in_claim_mode()
-      and claimed.is_about(@hidden)
-      and citations.all(n => 1 <= n <= @answers.size))
+  claim succeeds == (@is_in_claim_mode() and claimed.is_about(@hidden) and @can_cite(citations))
   claim if fails { identical(self, old self) }
   claim @answers == old @answers
   claim if succeeds {
@@ -200,8 +197,7 @@ pub fn Exam.defend(edit self, claimed: Statement, citations: [Int]) -> Verdict f
   }
 
   if not @is_in_claim_mode() { fail Refusal.still_asking }
-  if claimed.element_outside(@hidden) is some(element) { fail Refusal.no_such_element(element) }
-  if claimed is :group(named) and named.size() != @hidden.size { fail Refusal.wrong_size }
+  if claimed.misfit(@hidden) is some(misfit) { fail Refusal.misfit(misfit) }
   cited = @look_up(citations)
 
   proof evidence.only_truths_follow(@hidden, cited, claimed)
@@ -215,7 +211,7 @@ pub fn Exam.defend(edit self, claimed: Statement, citations: [Int]) -> Verdict f
 }
 
 fn Exam.look_up(self, citations: [Int]) -> List<Product> fails Refusal {
-  claim succeeds == citations.all(n => 1 <= n <= @answers.size)
+  claim succeeds == @can_cite(citations)
   claim if succeeds { result == citations.map(n => @answers[n - 1]) }
 
   for number in citations {

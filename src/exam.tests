@@ -58,5 +58,5 @@ test "an answer that wasn't given can't be cited" {
 test "a statement can't name an element that the group lacks" {
   var sitting = in_claim_mode()
   claimed = each(subgroup([0, 6]), :identity(6), :order(6, 1))
-  expect sitting.defend(claimed, [1]) fails :no_such_element(6)
+  expect sitting.defend(claimed, [1]) fails :misfit(:no_such_element(6))
 }

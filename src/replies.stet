@@ -248,8 +248,8 @@ fn row(size: group.GroupSize, entry: fn(Element) -> Element) -> Text {
 
 pub fn refusal(reason: Refusal) -> Text {
   match reason {
-    :no_such_element(element) => "error: this group has no element {name(element)}"
-    :wrong_size => not_listed
+    :misfit(:no_such_element(element)) => "error: this group has no element {name(element)}"
+    :misfit(:wrong_size) => not_listed
     :questions_are_over => "error: the questions are over"
     :still_asking => "error: first type claim by itself, which ends your questions"
     :no_such_answer(number) => "error: there is no answer {number} to cite"

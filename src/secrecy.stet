@@ -23,7 +23,7 @@ spec fn may_tell_apart(first: Exam, second: Exam, command: Command?) -> Bool {
   } else if first.questions_left() == 0 {
     command is some(:defend(claimed, citations))
       and claimed.is_about(first.table())
-      and citations.all(n => 1 <= n <= first.answers.size)
+      and first.can_cite(citations)
   } else {
     command is some(:ask(left, right))
       and first.table().has(left)

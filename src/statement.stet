@@ -24,13 +24,22 @@ pub spec fn Statement.is_about(self, world: Group) -> Bool {
   }
 }
 
-pub fn Statement.element_outside(self, world: Group) -> Element? {
-  claim (result is none) == (@is_about(world) or self is :group(_))
+// Why something that a student says isn't about a group.
+pub type Misfit = no_such_element(Element) | wrong_size
+
+pub fn Statement.misfit(self, world: Group) -> Misfit? {
+  claim (result is none) == @is_about(world)
 
   match self {
-    :identity(element) | :order(element, _) => if world.has(element) { none } else { element }
-    :subgroup(members) => members.keys().first_where(member => not world.has(member))
-    :abelian | :nonabelian | :group(_) => none
+    :identity(element) | :order(element, _) => if world.has(element) {
+      none
+    } else {
+      :no_such_element(element)
+    }
+    :subgroup(members) =>
+      :no_such_element(try members.keys().first_where(member => not world.has(member)))
+    :abelian | :nonabelian => none
+    :group(named) => if named.size() == world.size { none } else { :wrong_size }
   }
 }
 
