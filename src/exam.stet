@@ -197,7 +197,7 @@ pub fn Exam.defend(edit self, claimed: Statement, citations: [Int]) -> Verdict f
   }
 
   if not @is_in_claim_mode() { fail Refusal.still_asking }
-  if claimed.misfit(@hidden) is some(misfit) { fail Refusal.misfit(misfit) }
+  if claimed.misfit(@hidden.size) is some(misfit) { fail Refusal.misfit(misfit) }
   cited = @look_up(citations)
 
   proof evidence.only_truths_follow(@hidden, cited, claimed)

@@ -1,6 +1,6 @@
 // What a student can claim about a group, and what it means for such a statement to be true.
 import ./collection { Candidate }
-import ./group { Element, Group, max_size }
+import ./group { Element, Group, GroupSize, max_size }
 
 pub type Order = Int where it >= 1
 pub type Members = Set<Element> where not it.is_empty()
@@ -27,20 +27,22 @@ pub spec fn Statement.is_about(self, world: Group) -> Bool {
 // Why something that a student says isn't about a group.
 pub type Misfit = no_such_element(Element) | wrong_size
 
-pub fn Statement.misfit(self, world: Group) -> Misfit? {
-  claim (result is none) == @is_about(world)
+// It's given only the group's size, so a refusal can't give away the table.
+pub fn Statement.misfit(self, size: GroupSize) -> Misfit? {
+  claim every world: Group {
+    if world.size == size { (result is none) == @is_about(world) }
+  }
 
   match self {
-    :identity(element) | :order(element, _) => if world.has(element) {
-      none
-    } else {
-      :no_such_element(element)
-    }
-    :subgroup(members) =>
-      :no_such_element(try members.keys().first_where(member => not world.has(member)))
+    :identity(element) | :order(element, _) => first_outside([element], size)
+    :subgroup(members) => first_outside(members.keys(), size)
     :abelian | :nonabelian => none
-    :group(named) => if named.size() == world.size { none } else { :wrong_size }
+    :group(named) => if named.size() == size { none } else { :wrong_size }
   }
+}
+
+fn first_outside(elements: [Element], size: GroupSize) -> Misfit? {
+  :no_such_element(try elements.first_where(element => element >= size))
 }
 
 // A name is proved by ruling out the other listed groups, so its evidence speaks only for those.
