@@ -16,25 +16,33 @@
 13. Once the table has been shown, no line of mine is run, and nothing earns credit.
 
 ## Other rules
-- An exam lasts for one connection, and can't be resumed. Nothing is saved.
-- A repeated question costs nothing and gets its earlier number, as long as any questions are left.
-- Each different claim that's proved earns one credit. A false or unproved claim costs nothing, and may be tried again.
-- Extra citations do no harm. Citing an answer that wasn't given is an error, and the claim isn't graded.
-- Earlier claims and the products in a counterexample can't be cited.
-- The trivial subgroup and the whole group count as subgroups, and need evidence like any other. A member that's listed twice counts once.
+
+### Lines
 - Elements are named by letters, leaving out e, i, l and o.
 - Case doesn't matter, commas count as spaces, and a claim may begin with the word `claim`.
-- A question may be written `ask a*b`, and `{ }` or `[ ]` may go round a subgroup's whole list of members, or round citations. After `by` they may be nested, but each has to be closed by its own kind, the innermost first. Anywhere else those marks get an error, so a claim can't name an element as a product.
+- A question may be written `ask a*b`, and `{ }` or `[ ]` may go round a subgroup's whole list of members, or round citations. After `by` they may be nested, but each has to be closed by its own kind, the innermost first. Anywhere else those marks get an error.
 - `V4` may be a factor, so `V4 x C2` names C2 x C2 x C2. No other isomorphism is applied to a name, so `S3 x C2` doesn't name D6. A factor can't have a space in it.
+- A blank line gets no reply. A bad line, or one of more than 1,024 bytes, gets an error.
+- A line without its newline gets an error only at the end of the input, just before the ending. A shutdown or a silence drops it without one. So does the end of the input if it's blank, however long it is.
+
+### Questions and claims
+- A repeated question gets its earlier number, as long as any questions are left.
+- Only answers can be cited, and not earlier claims or the products in a counterexample. Citing an answer that wasn't given is an error, and the claim isn't graded.
+- The trivial subgroup and the whole group count as subgroups, and need evidence like any other. A member that's listed twice counts once.
 - Before claim mode, a name that's listed at no size is told to try `groups`, and one that's listed at any size is told to type `claim` first.
-- A false `nonabelian` shows that some elements commute with each other, and how each of the rest is made from them.
-- A blank line gets no reply. A bad line, or one of more than 1,024 bytes, gets an error, and the exam goes on.
+- `status` lists credits in the order earned.
+- The ending's example of a missed claim is the group's name if that was missed, and otherwise abelian or nonabelian if that was.
+
+### Counterexamples
+- A false `abelian` is shown the alphabetically first pair that doesn't commute.
+- A false `nonabelian` is shown that some elements commute with each other, and how each of the rest is made from them. Those products would prove `abelian`, and are at most twice as many as the group has elements.
+- A false `group G` is shown the identity, and the powers of one more element of some order than G has. It's the smallest order of which the hidden group has more.
+
+### Connections
+- An exam begins with the first whole line, even `status`, a blank line or an overlong one. Until then, 30 minutes of silence or a shutdown gets only a one-line `bye:`, without the table, and the end of the input gets nothing.
 - A connection whose first line is an HTTP request is closed, since a web page could have sent it.
-- An exam begins with the first whole line, even a blank or overlong one. Until then, 30 minutes of silence or a shutdown gets only a one-line `bye:`, without the table, and the end of the input gets nothing.
-- Like any other line, `status` begins an exam if it comes first, and breaks a silence.
-- Only the end of the input reports a line without its newline. A shutdown or a silence drops it without an error. So does the end of the input if it's blank, however long it is.
-- A shutdown answers a student's waiting lines for up to a second, and drops the rest so that the table can be sent. It takes at most 4 seconds, so a student who has left a great many replies unread may miss the table.
-- A silence is timed from when the server has answered every line, even if the student has yet to read those replies.
+- Any line breaks a silence, even `status` or a blank one. A silence is timed from when the server has answered every line, even if the student has yet to read those replies.
+- A shutdown answers a student's waiting lines for up to a second, and drops the rest so that the table can be sent.
+- A broken connection ends the exam without the table, and it can't be resumed.
 - A finished exam keeps its seat until its ending has all reached the student's machine, or has been held up for 30 minutes. What the student sends meanwhile is dropped.
-- A broken connection ends the exam without the table.
 - The server seats one student for each 512 KB of its memory, if it has the file descriptors. When it's full, a newcomer may take the place of a student who hasn't sent a whole line yet, and is otherwise told that it's full.

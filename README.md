@@ -1,26 +1,17 @@
 # Mystery Group Examiner
 
-A TCP tutor for group theory. It hides a small group behind shuffled names, answers a limited number of multiplication questions, and then grades the claims that you defend with those answers. At the end it reveals the whole table.
+This is a TCP tutor for students of group theory. It hides a small group behind shuffled names, answers a limited number of multiplication questions, and then grades the claims that you defend with those answers. At the end it reveals the whole table.
 
-## Running it
+After [your first exam](#your-first-exam), this page has a part [for students](#for-students), a part [for teachers](#for-teachers), and an account of [what's proved and what's only tested](#whats-proved-and-whats-only-tested).
+
+## Your first exam
+
+Build the server and start it:
 
     stet build
     tmp/main --listen 127.0.0.1:9000 --seed 28
 
-Connect with any line-based client, such as `nc 127.0.0.1 9000`. Each connection is one exam. With `--seed`, every student gets the same table. Leave it out to give each a fresh one.
-
-The server outlives its terminal. Closing that, or sending SIGHUP, changes nothing. To stop the server, press Ctrl-C, or send it SIGTERM or SIGINT from any terminal, as with `kill PID`, where `pgrep -f tmp/main` gives the PID. Each student who has begun an exam is then sent their table and mark.
-
-`--seed` is meant for practice and demonstrations, and not for marks that count, since a student can reveal the table on one connection and use it on another.
-
-Even without a seed, a mark may not show what a student understands:
-- The greeting gives the group's size, so a student can connect again until the group is small.
-- False and unproved claims cost nothing, and nor do extra citations. So a student can send every possible claim with every citation, and earn all that their answers could prove.
-- Nothing is recorded. You won't see the attempts, the claims or the mark unless you watch the exam.
-
-There's no limit on an exam's length, or on the connections from a local address, since a class may share one. So one client on the local network can take every seat.
-
-Here is an exam with that seed. The student types what follows each `>`.
+In another terminal, connect with any line-based client, such as `nc 127.0.0.1 9000`. Each connection is one exam. Type what follows each `>`, and you'll get these replies:
 
 ```
   Mystery Group Examiner
@@ -72,112 +63,117 @@ ok: 0 questions left
 bye: you earned 2 of 15 credits
 ```
 
-## The protocol
+## For students
 
-The hidden group is one of the 18 that have 4, 6, 8, 9, 10 or 12 elements. You get two more questions than it has elements, except that a group of 8 gets 11. Whichever group is hidden, some choice of that many questions earns full marks.
+### Asking questions
+The hidden group is one of the 18 that have 4, 6, 8, 9, 10 or 12 elements. You get two more questions than it has elements, except that a group of 8 gets 11.
 
 | Command | What it does |
 |-|-|
 | `ask X Y` | Asks for the product X*Y. The answer has a number to cite it by. |
-| `claim` | Gives up your remaining questions and begins claim mode, as your last question does too. |
-| `identity X by 1 2 ...` | Claims that X is the identity, citing those answers. |
-| `order X N by 1 2 ...` | Claims that X has order N. |
-| `subgroup X Y ... by 1 2 ...` | Claims that these elements form a subgroup. |
-| `abelian by 1 2 ...` | Claims that the group is abelian. |
-| `nonabelian by 1 2 ...` | Claims that it isn't. |
-| `group NAME by 1 2 ...` | Claims that it's this one of the groups that `groups` lists. |
-| `status` | Lists your answers by number, the claims that earned a credit, your mark and the questions left. It's free, and works in both modes. |
-| `groups` | Lists the groups that can be hidden at this size, whether each is abelian, and the orders of its elements. It's free, and works in both modes. |
+| `claim` | Gives up your remaining questions and begins claim mode. Your last question begins it too, and there's no way back. |
+| `status` | Lists your answers, your credits and the questions left. |
+| `groups` | Lists the groups of this size, with the orders of their elements. |
 | `rules` | Prints [the checking rules](src/rules.txt). |
 | `help` | Lists the commands. |
-| `reveal` or `quit` | Shows the table and your credits out of full marks, and closes the connection. |
+| `reveal` or `quit` | Shows the table and your mark, and ends the exam. |
 
-A claim is `proved` if the cited answers establish it under the rules, `unproved` if it's true but they don't, and otherwise `false`, with a counterexample.
+You can use `status`, `groups`, `rules` and `help` at any time, for free.
 
-In a group's name, spaces round an `x` are optional, factors may come in any order, `S3` means D3, and `V4` means C2 x C2. All spellings are one claim. Any other name, or one of another size, gets an error and isn't graded. You prove a name by ruling out every other listed group, and that's the only rule that may rely on the size and the list.
+### Making claims
+In claim mode, state a claim, and cite the numbers of your answers after `by`. Name each element by its letter, and not as a product.
 
-| A false claim | What you're shown |
+| Claim | What it says |
 |-|-|
-| `abelian` | The alphabetically first pair that doesn't commute. |
-| `nonabelian` | Products that would prove `abelian`, at most twice as many as the group has elements, and why they're enough. |
-| `group G` | The identity, and the powers of one more element of some order than G has. It's the smallest order of which the hidden group has more. |
+| `identity X by 1 2 ...` | X is the identity. |
+| `order X N by 1 2 ...` | X has order N. |
+| `subgroup X Y ... by 1 2 ...` | These elements form a subgroup. |
+| `abelian by 1 2 ...` | The group is abelian. |
+| `nonabelian by 1 2 ...` | The group isn't abelian. |
+| `group NAME by 1 2 ...` | It's this one of the groups that `groups` lists. You prove that by ruling out the others. |
 
-Full marks is the number of different true claims: one for the identity, one for each element's order, one for each subgroup, one for abelian or nonabelian, and one for the name. It doesn't depend on your questions, and runs from 10 for C4 to 31 for D6. Every exam ends with a line like `bye: you earned 2 of 15 credits`. Full marks would give the group away, so until claim mode `status` says only `You have 0 credits.`
+A claim is `proved` if the cited answers establish it under the checking rules, and `unproved` if it's true but they don't. Otherwise it's `false`, and you're shown a counterexample.
 
-The ending counts the claims that your answers could have proved and you didn't. Its example is the group's name if you missed that, and otherwise abelian or nonabelian if you missed that.
+In a group's name, spaces round an `x` are optional, and factors may come in any order. `S3` means D3, and `V4` means C2 x C2. All spellings are one claim. Any other name, or one of another size, gets an error.
 
-Once you've sent a whole line, an exam that ends in one of these ways gets the reply that `reveal` would have got, with an indented line in front of it. The connection then closes.
+### Your mark
+Each different claim that you prove earns one credit. Full marks is the number of true claims: one for the identity, one for each element's order, one for each subgroup, one for abelian or nonabelian, and one for the name. It runs from 10 for C4 to 31 for D6, and some choice of questions always puts it within reach. It would give the group away, so `status` leaves it out until claim mode.
 
-| What ends it | The line in front |
-|-|-|
-| A shutdown, as by SIGTERM | `The server is shutting down.` |
-| 30 minutes of silence | `You were silent for too long.` |
-| The end of your input, as from a piped file | `Your input ended.` |
+The ending also counts the claims that your answers could have proved and you didn't, and gives an example.
 
-You may pause in your reading, as in a pager, for up to 30 minutes. If your replies are held up for longer than that, the connection may be closed without the table. With a large backlog, the server only sees that you're reading when your machine takes more of it, which it does in steps of up to a few hundred KB.
+### Other ways that an exam ends
+Once you've sent a whole line, your exam also ends after 30 minutes of silence, at the end of your input, or when the server shuts down. You're told why, and then get the reply that `reveal` would have got.
 
-End each command with a newline. A last line without one is never run, since it may have been cut short, and an `error:` says so before the exam ends. In a claim, name each element by its letter, and not as a product.
+You may pause in your reading, as in a pager, for up to 30 minutes. After that, the connection may be closed without the table. The server sees your reading only in steps of up to a few hundred KB, so creeping through a large backlog can count as a pause.
+
+### Using a file or a program
+End each command with a newline. A last line without one may have been cut short, so it's never run.
 
 Each reply ends with its only unindented line, which begins with `ready:`, `answer:`, `ok:`, `proved:`, `unproved:`, `false:`, `error:` or `bye:`.
 
-## What's proved, and what isn't
+## For teachers
+
+### Starting and stopping
+`--listen HOST:PORT` says where students connect. With `--seed N`, every student gets the same table. Leave it out to give each a fresh one.
+
+To stop the server, press Ctrl-C, or send it SIGTERM or SIGINT, as with `kill PID`, where `pgrep -f tmp/main` gives the PID. Each student who has begun an exam is then sent their table and mark. A shutdown is given 4 seconds, so a student who has left a great many replies unread may miss the table.
+
+Closing the server's terminal, or sending it SIGHUP, doesn't stop it.
+
+### Before you let a mark count
+Use `--seed` only for practice and demonstrations, since a student can reveal the table on one connection and use it on another. Even without a seed, a mark may not show what a student understands:
+- The greeting gives the group's size, so a student can connect again until the group is small. There are only 16 tables of size 4, so those come round often.
+- False and unproved claims cost nothing, and nor do extra citations. So a student can send every possible claim with every citation, and earn all that their answers could prove.
+- Nothing is recorded. You won't see the attempts, the claims or the mark unless you watch the exam.
+
+### Seats
+There's no limit on an exam's length, or on the connections from a local address, since a class may share one. So one client on the local network can take every seat, or slow the class down.
+
+## What's proved, and what's only tested
+
+`stet prove --thorough` checks the proofs, and `stet test --thorough --scripts` runs the tests.
 
 ### Proved
 
 Questions:
-- An exam's table never changes. Every answer agrees with it, and it's the table that is handed over at the end.
-- The number of questions that you get depends only on the group's size.
-- A question about the group's elements is answered whenever you have one left. A new one costs exactly one, and a repeat costs nothing. You never get more answers than the limit, or any in claim mode.
-- Only `ask` and `claim` use up questions, and no answer or credit is ever taken back.
+- An exam's table never changes, and every answer agrees with it.
+- The number of questions depends only on the group's size, and you get all of them and no more. A new question costs one, and a repeat costs nothing.
+- Only your own lines act on your exam. Only `ask` and `claim` use up questions, and no answer or credit is ever taken back.
 
-Claims:
-- A claim is accepted exactly when the published rules lead to it from the answers that you cite, so a good proof is always paid. It earns a credit the first time, and never again. Nothing else earns one.
-- A lucky guess is never accepted. A group's name is accepted only if no other listed group, however its elements are named, agrees with the answers that you cite. Any other claim is accepted only if it's true in every group of this size that agrees with them.
-- A claim is rejected as false exactly when it is false. A name is true if the table is that group's with its elements renamed, which holds for just one listed group.
-- The products in a counterexample come from the table, and the claim is false in any group that has them. For `nonabelian` that's any group of this size, and the products would prove `abelian` under the rules.
-
-Status and full marks:
-- `status` leaves your exam exactly as it was, so it changes no other command's reply. Like any line, though, it begins an exam if it comes first, and breaks a silence.
-- It lists exactly the answers that you can cite, under the numbers that you cite them by, and exactly the claims that earned a credit, in the order earned.
-- Full marks counts each true claim once, and nothing else. Your credits never exceed it, and equal it exactly when you've proved every true claim.
+Claims and marks:
+- A claim is accepted exactly when the checking rules lead to it from the answers that you cite. It earns a credit only the first time, and nothing else earns one.
+- A lucky guess is never accepted. A name is accepted only if no other listed group, however its elements are named, agrees with the cited answers. Any other claim has to be true in every group of this size that agrees with them.
+- A claim is called false exactly when it is false. The products in its counterexample come from the table, and the claim is false in any group that has them. For `nonabelian`, that's any group of this size.
+- Your credits never exceed full marks, and equal it exactly when you've proved every true claim.
+- `status` lists exactly the answers that you can cite and the claims that earned a credit. It changes no other command's reply.
 
 The secret:
-- Until a claim of yours is graded or the exam ends, whatever ends it, replies tell you only the group's size and the products that you ask for. Two tables that agree on those give the same greeting and the same replies, errors included. The one exception is that in claim mode, `status` also tells you full marks.
-- Without `--seed`, each exam's draw is given 64 random bits of its own. That it uses them all is only tested.
+- Until a claim is graded or the exam ends, replies tell you only the group's size and the products that you ask for. The one exception is that in claim mode, `status` also tells you full marks.
+- Without `--seed`, each exam's draw is given 64 random bits of its own.
 
-The connection:
-- It holds one exam, and only your own lines act on it. A line without its newline is never run.
-- Working out the reply to a line always finishes and never panics, whatever the line is. The same goes for the table and the total.
-
-The ending:
+Lines and endings:
+- Working out the reply to a line, or the table and mark at the end, always finishes and never panics. A line without its newline is never run.
 - The table is shown only after you've sent a whole line, and then only on `reveal` or `quit`, or when the server detects a shutdown, your silence or the end of your input.
-- Each of those gets a last reply, unless a send has failed. It's made from the table that your answers came from, and just the credits that you earned.
-- There's only one such reply. No other follows it, and no line is run after it.
+- Each of those gets just one last reply, unless a send has failed. It's made from the table that your answers came from and the credits that you earned, and no line is run after it.
 
 ### Where the proofs stop
-- They begin with a command as it was read, and end with the answer, verdict, table or mark that's put into words. Reading, wording and sending are only tested. So it's only tested that every command that you send is run, and that its reply goes out whole and just once.
-- "The published rules" means [src/rules.stet](src/rules.stet), which restates [the text that students see](src/rules.txt). Only a reader can check that the two say the same thing.
-- "A listed group" means one of the tables that [src/collection.stet](src/collection.stet) generates. That they're all the groups of their sizes, under the right names, is only tested. That an exam's table is one of them, renamed, rests on the standard library's claim that a shuffle only reorders.
-- The proof of secrecy is about what replies say. It doesn't cover how long they take, or the fixed one-line goodbye of a connection whose exam hasn't begun. A verdict does give away more of the table, and full marks usually gives away the group, which is why there's no way back from claim mode.
-- Detecting an ending is only tested: that you aren't cut off early, as before 30 minutes of silence, and that a real ending is noticed in time for the table to reach you.
-- A fresh table needn't be a new one. There are only 16 tables of size 4, so those come round often.
-- A connection can still be stopped by its limits on memory and processor time. Those are only tested to be enough.
-
-### Checked at run time
-That what's hidden is a group: each generated table is checked against the axioms before its exam starts, and one that failed would never be used.
+- They begin with a command as it was read, and end with the answer, verdict, table or mark that's put into words.
+- They take the checking rules from [src/rules.stet](src/rules.stet). Only a reader can check that it says the same as [the text that students see](src/rules.txt).
+- That what's hidden is a group is checked at run time, before each exam. That it's a listed group, renamed, rests on the standard library's claim that a shuffle only reorders.
+- The proof of secrecy doesn't cover how long replies take, or the fixed goodbye of a connection whose exam hasn't begun.
 
 ### Only tested
-- Reading commands and wording replies. That includes the spellings of a name, which gap an `unproved` reply names, the count and example of claims that you missed, and that the printed products, numbers and marks are the proved ones. Whole exams are run over the wire, compared with a plain model, and audited against the table that they reveal.
-- Which pair, order and elements a counterexample picks, and that one against `nonabelian` has at most twice as many products as there are elements.
-- That src/rules.stet has no slip in it: the checker is also compared with a separate, plain model of all nine rules.
-- That the collection is complete and rightly named, and that the ending's `It was ...` names the right group.
-- That full marks is within reach. A test earns it in one table of each group, with questions that were chosen knowing that table.
-- That a draw can give every group, and seldom repeats a table of size 12. Nothing checks that the draw is exactly even, and its generator isn't a cryptographic one.
-- Blank and overlong lines, HTTP requests, and 300 students at once.
-- The line in front of an ending, and the error for a last line without its newline. Drawn exams are interrupted at any byte, and compared with what `reveal` gets.
-- That a shutdown takes at most 4 seconds, with students who read slowly or not at all, and that a class of 300 all get their tables.
-- That a pause of under 30 minutes in reading loses nothing. [slow/pauses.stet](slow/pauses.stet) also tries it in real time.
-- That SIGHUP and a closed terminal change nothing, even during a shutdown.
-- That a full server turns newcomers away, and that one client's flood of commands doesn't end other students' exams.
+- Commands are read correctly and are all run, and each reply is worded correctly and sent whole, just once. Whole exams are compared with a plain model, and audited against the table that they reveal.
+- A reply picks the right counterexample, the right gap in a proof, and the right count and example of missed claims.
+- The checker agrees with a separate, plain model of all nine rules.
+- The listed groups are all the groups of their sizes, under the right names, and the ending names the right one.
+- Full marks is within reach. A test earns it in one table of each group, with questions that were chosen knowing that table.
+- A draw uses all its random bits, can give every group, and seldom repeats a table of size 12.
+- You aren't cut off early, and a real ending is noticed in time for the table to reach you.
+- A shutdown takes at most 4 seconds with students who read slowly or not at all, and a class of 300 all get their tables. A blocked log, or thousands of busy connections, can make it overrun.
+- A pause of under 30 minutes in reading loses nothing, and nor does SIGHUP or a closed terminal.
+- The server copes with blank and overlong lines, HTTP requests and 300 students at once, and a connection's limits on memory and processor time are enough.
+- A full server turns newcomers away, and one client's flood doesn't end other students' exams.
 
-Which silent student gives way to a newcomer at a full server is left to the standard listener, and isn't tested here.
+### Not checked
+Nothing checks that the draw is exactly even, and its generator isn't a cryptographic one. Which silent student gives way to a newcomer at a full server is left to the standard listener.
